@@ -1,0 +1,17 @@
+# Notes
+
+## Open questions about the spec
+- **What if two siblings tie for valuing an object most?** The spec doesn't say who would get it. A
+  puzzle is rejected if *any* way of breaking the ties would solve it. So every answer gives some
+  object to a sibling who values it strictly less than another does.
+- **How many are "a few siblings" and "a houseful"?** We take 2 to 5 siblings and up to 12 objects,
+  which fit on one page.
+
+## Rules that must always hold
+1. The answer gives every object, whole, to exactly one sibling.
+2. In the answer, everybody likes their own pile at least as much as anyone else's.
+3. No other division is free of envy, so a pupil who finds one has found the key's.
+4. Giving each object to whoever values it most never solves the puzzle.
+5. The sheet shows the very values that were checked, all whole numbers, and doesn't give the answer
+   away.
+6. The key shows the answer to that same sheet, and every pile as each sibling would value it.
