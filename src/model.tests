@@ -26,3 +26,12 @@ pub fn all_solutions(points: [List<Int>]) -> List<List<Int>> {
     for later in wheel + 1..owners.size { owners[later] = 0 }
   }
 }
+
+// Whether each object has gone to somebody who values it most, with ties broken in any way.
+pub fn goes_to_keenest(points: [List<Int>], owners: [Int]) -> Bool {
+  for object, owner in owners {
+    if points.map(row => row[object]).max() != points[owner][object] { return false }
+  }
+
+  true
+}

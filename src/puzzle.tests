@@ -1,0 +1,21 @@
+import ./fairness { Points }
+
+fn answer_for(take points: List<List<Points>>) -> List<Int> { Puzzle.of(Values { points }).answer }
+
+test "accepts values whose only solution passes over the keenest sibling" {
+  expect answer_for([[60, 30, 10], [45, 25, 30]]) == [0, 1, 1]
+}
+
+test "rejects values with no solution, or with several" {
+  expect answer_for([[80, 10, 10], [70, 20, 10]]) fails :no_solution
+  expect answer_for([[60, 30, 10], [10, 30, 60]]) fails :several_solutions
+}
+
+test "rejects values that giving each object to its keenest sibling would solve" {
+  expect answer_for([[60, 20, 20], [45, 25, 30]]) fails :too_obvious
+}
+
+test "rejects them however a tie for the keenest would have to be broken" {
+  expect answer_for([[60, 25, 15], [45, 25, 30]]) fails :too_obvious
+  expect answer_for([[45, 25, 30], [60, 25, 15]]) fails :too_obvious
+}
