@@ -1,12 +1,30 @@
 // Decides which values make a puzzle. Only this module can make a Puzzle, so every one has passed.
-import ./fairness { Values }
+import ./fairness { Values, is_division, is_envy_free }
 import ./solver
 
 pub type Puzzle { pub readonly values: Values, pub readonly answer: List<Int> }
+  // The answer gives each object to one sibling, and leaves nobody envious.
+  claim is_envy_free(@values, @answer)
+  // No other division does.
+  claim every owners: List<Int> {
+    if is_envy_free(@values, owners) { owners == @answer }
+  }
+  // A pupil who gives each object to somebody who values it most always leaves somebody envious.
+  claim every owners: List<Int> {
+    if is_envy_free(@values, owners) { not goes_to_keenest(@values, owners) }
+  }
+
+spec fn goes_to_keenest(values: Values, owners: [Int]) -> Bool {
+  is_division(values, owners) and every object, owner in owners {
+    every points in values.points { points[object] <= values.points[owner][object] }
+  }
+}
 
 pub type Rejection = no_solution | several_solutions | too_obvious
 
 pub fn Puzzle.of(take values: Values) -> Puzzle {
+  claim if succeeds { result.values == old values }
+
   solutions = solver.envy_free_divisions(values, limit: 2)
   if solutions.is_empty() { fail Rejection.no_solution }
   [answer] = solutions else fail Rejection.several_solutions

@@ -8,14 +8,44 @@ type Outlook { piles: List<Int>, undealt: Int }
 // The first objects have been dealt to `owners`.
 type Deal { owners: List<Int>, outlooks: List<Outlook> }
 
+spec fn Outlook.is_right(self, points: [Points], owners: [Int], siblings: Int) -> Bool {
+  owners.size <= points.size
+    and @undealt == points[owners.size..].sum()
+    and @piles.size == siblings
+    and every owner in 0..siblings { @piles[owner] == worth(points, owners, owner) }
+}
+
+// Whether the running totals agree with what has been dealt.
+spec fn Deal.is_right(self, values: Values) -> Bool {
+  @owners.size <= values.objects()
+    and @outlooks.size == values.siblings()
+    and every owner in @owners { 0 <= owner < values.siblings() }
+    and every judge in 0..values.siblings() {
+      @outlooks[judge].is_right(values.points[judge], @owners, values.siblings())
+    }
+}
+
+spec fn continues(owners: [Int], dealt: [Int]) -> Bool {
+  dealt.size <= owners.size and every object in 0..dealt.size { owners[object] == dealt[object] }
+}
+
 // Returns the envy-free divisions, but stops looking once it has `limit` of them.
 pub fn envy_free_divisions(values: Values, limit: Size) -> List<List<Int>> {
+  claim every owners in result { is_envy_free(values, owners) }
+  claim if result.size < limit {
+    every owners: List<Int> {
+      if is_envy_free(values, owners) { result.has(owners) }
+    }
+  }
+
   var deal = Deal.new(values), found = List<List<Int>>()
   deal.finish_every_way(values, limit, edit found)
   found
 }
 
 fn Deal.new(values: Values) -> Deal {
+  claim result.is_right(values) and result.owners.is_empty()
+
   outlooks = values.points.map(points => Outlook {
     piles: List.filled(values.siblings(), 0),
     undealt: points.sum(),
@@ -25,13 +55,47 @@ fn Deal.new(values: Values) -> Deal {
 }
 
 fn Deal.finish_every_way(edit self, values: Values, limit: Size, edit found: List<List<Int>>) {
-  if found.size >= limit or @is_hopeless() { return }
+  proved require @is_right(values)
+  proved require every owners in found { is_envy_free(values, owners) }
+  claim @is_right(values) and @owners == old @owners
+  claim every owners in found { is_envy_free(values, owners) }
+  claim found.size >= (old found).size and every owners in old found { found.has(owners) }
+  claim if found.size < limit {
+    every owners: List<Int> {
+      if is_envy_free(values, owners) and continues(owners, @owners) { found.has(owners) }
+    }
+  }
+
+  if found.size >= limit { return }
+  if @is_hopeless() {
+    prove every owners: List<Int> {
+      if continues(owners, @owners) { not is_envy_free(values, owners) }
+    } by {
+      hopeless_deals_end_in_envy(self, values, owners)
+    }
+
+    return
+  }
+
   if @owners.size == values.objects() {
     found.push(@owners)
     return
   }
 
   for owner in 0..values.siblings() {
+    invariant @is_right(values) and @owners == old @owners
+    invariant every owners in found { is_envy_free(values, owners) }
+    invariant found.size >= (old found).size and every owners in old found { found.has(owners) }
+    invariant if found.size < limit {
+      every owners: List<Int> {
+        if is_envy_free(values, owners)
+            and continues(owners, @owners)
+            and owners[@owners.size] < owner {
+          found.has(owners)
+        }
+      }
+    }
+
     @give(values, owner)
     @finish_every_way(values, limit, edit found)
     @take_back(values, owner)
@@ -49,6 +113,9 @@ fn Deal.is_hopeless(self) -> Bool {
 }
 
 fn Deal.give(edit self, values: Values, owner: Int) {
+  proved require @is_right(values), @owners.size < values.objects(), 0 <= owner < values.siblings()
+  claim @is_right(values) and @owners == old @owners + [owner]
+
   for judge in 0..values.siblings() {
     points = values.points[judge][@owners.size]
     @outlooks[judge].piles[owner] += points
@@ -59,10 +126,44 @@ fn Deal.give(edit self, values: Values, owner: Int) {
 }
 
 fn Deal.take_back(edit self, values: Values, owner: Int) {
+  proved require @is_right(values), @owners.last() == owner
+  claim @is_right(values) and @owners + [owner] == old @owners
+
   @owners.truncate(@owners.size - 1)
   for judge in 0..values.siblings() {
     points = values.points[judge][@owners.size]
     @outlooks[judge].piles[owner] -= points
     @outlooks[judge].undealt += points
+  }
+}
+
+// Dealing on can't shrink a pile, or add more to it than was left.
+proof fn piles_grow_by_what_is_left(points: [Points], dealt: [Int], owners: [Int], owner: Int) {
+  require continues(owners, dealt), owners.size <= points.size
+  claim 0
+    <= worth(points, owners, owner) - worth(points, dealt, owner)
+    <= points[dealt.size..owners.size].sum()
+
+  if owners.size > dealt.size {
+    piles_grow_by_what_is_left(points, dealt, owners[..owners.size - 1], owner)
+  } else {
+    prove owners == dealt
+  }
+}
+
+proof fn hopeless_deals_end_in_envy(deal: Deal, values: Values, owners: [Int]) {
+  require deal.is_right(values), deal.is_hopeless()
+  claim if continues(owners, deal.owners) { not is_envy_free(values, owners) }
+
+  if continues(owners, deal.owners) and owners.size == values.objects() {
+    prove every judge in 0..values.siblings() {
+      every owner in 0..values.siblings() {
+        0
+          <= worth(values.points[judge], owners, owner) - deal.outlooks[judge].piles[owner]
+          <= deal.outlooks[judge].undealt
+      }
+    } by {
+      piles_grow_by_what_is_left(values.points[judge], deal.owners, owners, owner)
+    }
   }
 }
