@@ -1,0 +1,93 @@
+// These tests run the real main on a simulated machine, and read its pages as a pupil would.
+import server/scenarios { CommandResult, read_file, run_command }
+import ./model
+
+fn with_tool(scene: fn()) {
+  scenarios.run(main, autostart: false, files: [("taken", "")], scene)
+}
+
+fn saved(path: Str) -> Text { read_file(path) else panic("{path} wasn't saved") }
+
+// The words of each text element, for each group of this class.
+fn groups(svg: Str, class: Str) -> List<List<Text>> {
+  var found = List<List<Text>>(), inside = false
+  for line in svg.lines() {
+    if line.contains("<g class='{class}'>") {
+      found.push([])
+      inside = true
+    } else if line.starts_with("</g>") {
+      inside = false
+    }
+
+    if inside
+        and line.strip_suffix("</text>") is some(start)
+        and start.cut_last('>').1 is some(words) {
+      found[found.size - 1].push(words)
+    }
+  }
+
+  found
+}
+
+fn number(words: Str) -> Int { words.to_int() else panic("{words} isn't a whole number") }
+
+data Sheet { names: List<Text>, titles: List<Text>, points: List<List<Int>> }
+
+// Each card reads as its title, and then a name and a number for each sibling.
+fn read_sheet(svg: Str) -> Sheet {
+  cards = groups(svg, "object")
+  siblings = cards[0].size / 2
+  Sheet {
+    names: List.filled_by(siblings, at => cards[0][1 + 2 * at]),
+    titles: cards.map(card => card[0]),
+    points: List.filled_by(siblings, at => cards.map(card => number(card[2 + 2 * at]))),
+  }
+}
+
+test "the numbers on the sheet have one solution, which isn't the obvious one" with scenarios {
+  (siblings, objects) = each((2, 3), (2, 6), (3, 7), (4, 7))
+  with_tool(() => {
+    expect run_command("out --seed 5 --siblings {siblings} --objects {objects}").exit_code == 0
+    printed = read_sheet(saved("out/puzzle-{siblings}x{objects}-5-sheet.svg"))
+    expect printed.names.size == siblings and printed.titles.size == objects
+
+    solutions = model.all_solutions(printed.points)
+    expect solutions.size == 1
+    expect not model.goes_to_keenest(printed.points, solutions[0])
+  })
+}
+
+test "a fresh puzzle can be made again from the number in its footer" with scenarios {
+  with_tool(() => {
+    path = run_command("a").stdout.lines()[0]
+    seed = path.trim_prefix("a/puzzle-3x7-").trim_suffix("-sheet.svg")
+    expect saved(path).contains("Puzzle {seed} for 3 siblings and 7 objects")
+    expect run_command("b --seed {seed}").exit_code == 0
+    expect saved("b/puzzle-3x7-{seed}-sheet.svg") == saved(path)
+  })
+}
+
+test "refuses sizes that it can't make" with scenarios {
+  with_tool(() => {
+    for siblings in [-1, 1, 6] {
+      expect run_command("out --siblings {siblings}") == CommandResult {
+        exit_code: 2,
+        stderr: "envy: --siblings must be from 2 to 5 (see --help)\n",
+      }
+    }
+
+    for objects in [-1, 4, 11] {
+      expect run_command("out --objects {objects}") == CommandResult {
+        exit_code: 2,
+        stderr: "envy: --objects must be from 5 to 10 for 3 siblings (see --help)\n",
+      }
+    }
+  })
+}
+
+test "says so if it can't save" with scenarios {
+  with_tool(() => {
+    expect run_command("taken")
+      == CommandResult { exit_code: 1, stderr: "envy: \"taken\": it isn't a folder\n" }
+  })
+}
