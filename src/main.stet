@@ -3,6 +3,7 @@ import cli
 import io
 import random
 import ./household
+import ./key
 import ./sheet
 import ./tuner { Family }
 
@@ -50,6 +51,9 @@ fn save_puzzle(recipe: Recipe, folder: Path) {
 
   // The whole recipe is in the name, so that one puzzle's page never replaces another's.
   name = "puzzle-{family.siblings}x{objects}-{seed}"
+
+  // The key goes first, so that a failure can't leave a sheet that has no key.
+  save_page("{folder}/{name}-key.svg", key.draw(house, puzzle, footer))
   save_page("{folder}/{name}-sheet.svg", sheet.draw(house, puzzle.values, footer))
 }
 

@@ -57,13 +57,45 @@ test "the numbers on the sheet have one solution, which isn't the obvious one" w
   })
 }
 
+// A pile reads as its name and totals, and then each object's title and points.
+fn expected_pile(printed: Sheet, solution: [Int], owner: Int) -> List<Text> {
+  var words: List<Text> = ["{printed.names[owner]}’s pile"]
+  for points in printed.points {
+    words.push("{model.pile_totals(points, solution, printed.names.size)[owner]}")
+  }
+
+  for object, title in printed.titles {
+    if solution[object] != owner { continue }
+    column = printed.points.map(points => points[object])
+    words.push(if column.max() == column[owner] { title } else { "{title} *" })
+    words.append(column.map(value => "{value}"))
+  }
+
+  words
+}
+
+test "the key shows the sheet's solution, with every pile valued by every sibling" with scenarios {
+  (siblings, objects) = each((2, 3), (2, 6), (3, 7), (4, 7))
+  name = "out/puzzle-{siblings}x{objects}-8"
+  with_tool(() => {
+    expect run_command("out --seed 8 --siblings {siblings} --objects {objects}")
+      == CommandResult { stdout: "{name}-key.svg\n{name}-sheet.svg\n" }
+
+    printed = read_sheet(saved("{name}-sheet.svg"))
+    solution = model.all_solutions(printed.points)[0]
+    expect groups(saved("{name}-key.svg"), "pile")
+      == List.filled_by(siblings, owner => expected_pile(printed, solution, owner))
+  })
+}
+
 test "a fresh puzzle can be made again from the number in its footer" with scenarios {
   with_tool(() => {
-    path = run_command("a").stdout.lines()[0]
+    path = run_command("a").stdout.lines()[1]
     seed = path.trim_prefix("a/puzzle-3x7-").trim_suffix("-sheet.svg")
     expect saved(path).contains("Puzzle {seed} for 3 siblings and 7 objects")
     expect run_command("b --seed {seed}").exit_code == 0
     expect saved("b/puzzle-3x7-{seed}-sheet.svg") == saved(path)
+    expect saved("b/puzzle-3x7-{seed}-key.svg") == saved("a/puzzle-3x7-{seed}-key.svg")
   })
 }
 
