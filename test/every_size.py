@@ -1,0 +1,81 @@
+#!/usr/bin/env python3
+"""Makes a puzzle of every size with the built program, solves its sheet, and compares the key."""
+import os
+import subprocess
+import xml.etree.ElementTree as ElementTree
+
+SVG = "{http://www.w3.org/2000/svg}"
+SIZES = {2: range(3, 9), 3: range(5, 11), 4: range(7, 13), 5: range(10, 13)}
+
+
+def groups(path, kind):
+    """The words in each group of this class. Parsing also shows that the page is well formed."""
+    return [
+        [text.text for text in group.iter(SVG + "text")]
+        for group in ElementTree.parse(path).iter(SVG + "g")
+        if group.get("class") == kind
+    ]
+
+
+def solve(points):
+    """Every envy-free division, as bit sets. Unlike the program, it chooses a pile at a time."""
+    siblings = len(points)
+    worth = []
+    for row in points:
+        sums = [0]
+        for value in row:
+            sums += [total + value for total in sums]
+        worth.append(sums)
+
+    def choose(piles, left):
+        me = len(piles)
+        if me == siblings:
+            yield piles
+            return
+        # Nobody who has less than their average pile is free of envy.
+        least = max([sum(points[me]) / siblings] + [worth[me][pile] for pile in piles])
+        mine = left
+        while mine:
+            if worth[me][mine] >= least and all(
+                worth[other][mine] <= worth[other][pile] for other, pile in enumerate(piles)
+            ):
+                yield from choose(piles + [mine], left ^ mine)
+            mine = 0 if me == siblings - 1 else (mine - 1) & left
+
+    return list(choose([], len(worth[0]) - 1))
+
+
+def check(siblings, objects, seed):
+    options = ["--siblings", str(siblings), "--objects", str(objects), "--seed", str(seed)]
+    output = subprocess.check_output([os.environ["PROGRAM"], "out", *options], text=True)
+    key, sheet = output.splitlines()
+
+    cards = groups(sheet, "object")
+    names = cards[0][1::2]
+    columns = [[int(word) for word in card[2::2]] for card in cards]
+    points = list(zip(*columns))
+    assert len(cards) == objects and len(points) == siblings, sheet
+    assert all(sum(row) == 100 for row in points), sheet
+
+    solutions = solve(points)
+    assert len(solutions) == 1, f"{sheet} has {len(solutions)} solutions"
+
+    expected, is_obvious = [], True
+    for owner, pile in enumerate(solutions[0]):
+        held = [at for at in range(objects) if pile >> at & 1]
+        words = [f"{names[owner]}’s pile"] + [str(sum(row[at] for at in held)) for row in points]
+        for at in held:
+            is_outbid = columns[at][owner] < max(columns[at])
+            is_obvious = is_obvious and not is_outbid
+            words += [cards[at][0] + (" *" if is_outbid else ""), *map(str, columns[at])]
+        expected.append(words)
+
+    assert not is_obvious, sheet
+    assert groups(key, "pile") == expected, key
+
+
+assert solve([[5, 5], [5, 5]]) == [[2, 1], [1, 2]]
+for siblings, sizes in SIZES.items():
+    for objects in sizes:
+        check(siblings, objects, seed=2027)
+check(3, 7, seed=2**64 - 1)
