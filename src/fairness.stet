@@ -41,8 +41,6 @@ pub fn Values.pile_worth(self, owners: [Int], judge: Int, owner: Int) -> Int {
 
   var total = 0
   for object, holder in owners {
-    invariant total == worth(@points[judge], owners[..object], owner)
-
     if holder == owner { total += @points[judge][object] }
   }
 

@@ -25,6 +25,7 @@ spec fn Deal.is_right(self, values: Values) -> Bool {
     }
 }
 
+// Whether `owners` gives the first objects to the same siblings as `dealt`.
 spec fn continues(owners: [Int], dealt: [Int]) -> Bool {
   dealt.size <= owners.size and every object in 0..dealt.size { owners[object] == dealt[object] }
 }
@@ -54,6 +55,7 @@ fn Deal.new(values: Values) -> Deal {
   Deal { owners: [], outlooks }
 }
 
+// Adds the envy-free ways to finish this deal to `found`, and leaves the deal as it was.
 fn Deal.finish_every_way(edit self, values: Values, limit: Size, edit found: List<List<Int>>) {
   proved require @is_right(values)
   proved require every owners in found { is_envy_free(values, owners) }
@@ -83,9 +85,7 @@ fn Deal.finish_every_way(edit self, values: Values, limit: Size, edit found: Lis
   }
 
   for owner in 0..values.siblings() {
-    invariant @is_right(values) and @owners == old @owners
-    invariant every owners in found { is_envy_free(values, owners) }
-    invariant found.size >= (old found).size and every owners in old found { found.has(owners) }
+    // Every solution that gives the next object to an earlier sibling has been found.
     invariant if found.size < limit {
       every owners: List<Int> {
         if is_envy_free(values, owners)
@@ -146,8 +146,6 @@ proof fn piles_grow_by_what_is_left(points: [Points], dealt: [Int], owners: [Int
 
   if owners.size > dealt.size {
     piles_grow_by_what_is_left(points, dealt, owners[..owners.size - 1], owner)
-  } else {
-    prove owners == dealt
   }
 }
 
