@@ -47,6 +47,26 @@ pub fn Values.pile_worth(self, owners: [Int], judge: Int, owner: Int) -> Int {
   total
 }
 
+pub fn Values.causes_envy(self, owners: [Int]) -> Bool {
+  require owners.size == @objects()
+  claim if is_division(self, owners) { result == not is_envy_free(self, owners) }
+
+  for judge in 0..@siblings() {
+    own = @pile_worth(owners, judge, judge)
+    for other in 0..@siblings() {
+      if @pile_worth(owners, judge, other) > own { return true }
+    }
+  }
+
+  false
+}
+
+test "envy is wanting another pile more, and not just as much" {
+  values = Values { points: [[50, 30, 20], [45, 25, 30]] }
+  expect not values.causes_envy([0, 1, 1])
+  expect values.causes_envy([0, 0, 1])
+}
+
 test "each sibling adds up a pile by their own points" {
   values = Values { points: [[60, 30, 10], [45, 25, 30]] }
   expect values.pile_worth([0, 1, 1], judge: 0, owner: 0) == 60

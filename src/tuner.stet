@@ -64,25 +64,30 @@ fn spend_budget(tastes: [Int], edit rng: Rng) -> List<Points> {
   points
 }
 
-// Nudges the values until just one solution is left, keeping each nudge that doesn't add to the
-// number of solutions or remove them all. Returns none if this draft doesn't get there.
+// Nudges the values until just one solution is left, keeping each nudge that leaves fewer than
+// before. Returns none if this draft doesn't get there.
 fn tuned(take first_draft: Values, edit rng: Rng) -> Values? {
   var values = first_draft
   if not all_disagree(values) { return none }
-  var solutions = solver.envy_free_divisions(values, hopeless_solutions).size
-  if solutions == 0 or solutions == hopeless_solutions { return none }
+  var solutions = solver.envy_free_divisions(values, hopeless_solutions)
+  if solutions.is_empty() or solutions.size == hopeless_solutions { return none }
 
   for _ in 0..nudges_per_draft {
-    if solutions == 1 { break }
+    if solutions.size == 1 { break }
     candidate = nudged(values, edit rng) else continue
-    count = solver.envy_free_divisions(candidate, limit: solutions + 1).size
-    if 1 <= count <= solutions {
+
+    // A search is slow, so it's kept for nudges that spoil some of the solutions but not all.
+    spoiled = solutions.count(owners => candidate.causes_envy(owners))
+    if spoiled == 0 or spoiled == solutions.size { continue }
+
+    found = solver.envy_free_divisions(candidate, limit: solutions.size)
+    if found.size < solutions.size {
       values = candidate
-      solutions = count
+      solutions = found
     }
   }
 
-  if solutions == 1 { values } else { none }
+  if solutions.size == 1 { values } else { none }
 }
 
 // Moves a few of one sibling's points to another object. Returns none if the move isn't allowed.
