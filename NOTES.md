@@ -15,3 +15,13 @@
 5. The sheet shows the very values that were checked, all whole numbers, and doesn't give the answer
    away.
 6. The key shows the answer to that same sheet, and every pile as each sibling would value it.
+
+## Other rules
+- Every object is worth at least 2 points to everybody.
+- One sibling would have to move at least 12 of their 100 points to agree with any other.
+- A sibling may like another pile exactly as much as their own, even in the answer.
+- The sheet hints at the least that each sibling will need: 100 points over the number of siblings,
+  rounded up.
+- The key stars each object that somebody values more than its owner does.
+- The key is saved before the sheet. Making a puzzle again replaces its own two files, and no others.
+- A seed's puzzle depends on the tuner, the names and the objects, so changing those changes it.
