@@ -15,6 +15,7 @@
 5. The sheet shows the very values that were checked, all whole numbers, and doesn't give the answer
    away.
 6. The key shows the answer to that same sheet, and every pile as each sibling would value it.
+7. Each sibling's points add up to 100, as the sheet says.
 
 ## Other rules
 - Every object is worth at least 2 points to everybody.

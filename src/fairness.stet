@@ -3,6 +3,9 @@
 // Siblings and objects are numbered from 0. A division is a list of owners: one sibling for each
 // object. So no object can be split or shared.
 
+// Every sibling spreads this many points over the objects.
+pub const budget = 100
+
 pub type Points = Int where 0 <= it <= 100
 
 // `points[sibling][object]` is what that object is worth to that sibling.
@@ -11,6 +14,10 @@ pub data Values { points: List<List<Points>> }
 
 pub fn Values.siblings(self) -> Size { @points.size }
 pub fn Values.objects(self) -> Size { @points[0].size }
+
+pub spec fn spends_budget(values: Values) -> Bool {
+  every points in values.points { points.sum() == budget }
+}
 
 // What `owner`'s pile is worth by one sibling's points. If there are fewer owners than objects, the
 // later objects are in no pile yet.

@@ -1,8 +1,10 @@
 // Decides which values make a puzzle. Only this module can make a Puzzle, so every one has passed.
-import ./fairness { Values, is_division, is_envy_free }
+import ./fairness { Values, budget, is_division, is_envy_free, spends_budget }
 import ./solver
 
 pub type Puzzle { pub readonly values: Values, pub readonly answer: List<Int> }
+  // Each sibling has spread exactly 100 points, as the sheet says.
+  claim spends_budget(@values)
   // The answer gives each object to one sibling, and leaves nobody envious.
   claim is_envy_free(@values, @answer)
   // No other division does.
@@ -20,10 +22,12 @@ spec fn goes_to_keenest(values: Values, owners: [Int]) -> Bool {
   }
 }
 
-pub type Rejection = no_solution | several_solutions | too_obvious
+pub type Rejection = wrong_total | no_solution | several_solutions | too_obvious
 
 pub fn Puzzle.of(take values: Values) -> Puzzle {
   claim if succeeds { result.values == old values }
+
+  if values.points.any(points => points.sum() != budget) { fail Rejection.wrong_total }
 
   solutions = solver.envy_free_divisions(values, limit: 2)
   if solutions.is_empty() { fail Rejection.no_solution }

@@ -6,6 +6,13 @@ test "accepts values whose only solution passes over the keenest sibling" {
   expect answer_for([[60, 30, 10], [45, 25, 30]]) == [0, 1, 1]
 }
 
+// But for their totals, each of these would be accepted.
+test "rejects values unless every sibling has spread exactly 100 points" {
+  expect answer_for([[60, 30, 9], [45, 25, 30]]) fails :wrong_total
+  expect answer_for([[60, 30, 10], [45, 25, 31]]) fails :wrong_total
+  expect answer_for([[60, 30, 9], [45, 25, 31]]) fails :wrong_total
+}
+
 test "rejects values with no solution, or with several" {
   expect answer_for([[80, 10, 10], [70, 20, 10]]) fails :no_solution
   expect answer_for([[60, 30, 10], [10, 30, 60]]) fails :several_solutions

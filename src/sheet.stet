@@ -1,9 +1,8 @@
 // Draws the pupils' sheet. It's given the values but not the answer, so it can't give that away.
 import markup
-import ./fairness { Values }
+import ./fairness { Values, budget }
 import ./household { Household, Sibling }
 import ./page { Style, inner_width, margin }
-import ./tuner
 
 const cards_top = 254
 const gap = 10
@@ -44,9 +43,9 @@ fn instructions(values: Values) -> Html {
   })
 
   // Somebody's best pile is worth at least the average of all the piles.
-  fair_share = tuner.budget.ceil_div(values.siblings())
+  fair_share = budget.ceil_div(values.siblings())
   story = page.paragraph(108, [
-    "These siblings are clearing out the family house. Each has spread {tuner.budget} points over the {values.objects()} objects,",
+    "These siblings are clearing out the family house. Each has spread {budget} points over the {values.objects()} objects,",
     "to show what each one is worth to them. Give every object to one sibling by putting a sticker on it.",
     "Nobody may envy anybody: by their own points, each sibling’s pile must be worth at least as much",
     "as each other pile. Just one way works, and it isn’t giving each object to whoever values it most.",

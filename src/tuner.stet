@@ -1,11 +1,8 @@
 // Invents values and tunes them into a puzzle. It only proposes: the puzzle module decides.
 import random { Rng }
-import ./fairness { Points, Values }
+import ./fairness { Points, Values, budget }
 import ./puzzle { Puzzle }
 import ./solver
-
-// Every sibling spreads this many points over the objects.
-pub const budget = 100
 
 // Nothing is worthless to anybody.
 const least_points = 2
@@ -40,7 +37,11 @@ pub fn invent(family: Family, objects: Size, edit rng: Rng) -> Puzzle {
 
   loop {
     values = tuned(draft(family.siblings, objects, edit rng), edit rng) else continue
-    return Puzzle.of(values) catch _ { continue }
+    return Puzzle.of(values) catch rejection {
+      // Only a bug can cause this, and trying again would hide it or never end.
+      if rejection is :wrong_total { panic("the tuner gained or lost points") }
+      continue
+    }
   }
 }
 
