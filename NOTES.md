@@ -16,6 +16,7 @@
    away.
 6. The key shows the answer to that same sheet, and every pile as each sibling would value it.
 7. Each sibling's points add up to 100, as the sheet says.
+8. The sheet's hint is true: in the answer, everybody has at least that many of their own points.
 
 ## Other rules
 - Every object is worth at least 2 points to everybody.

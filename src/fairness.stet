@@ -22,6 +22,8 @@ pub spec fn spends_budget(values: Values) -> Bool {
 // What `owner`'s pile is worth by one sibling's points. If there are fewer owners than objects, the
 // later objects are in no pile yet.
 pub spec fn worth(points: [Points], owners: [Int], owner: Int) -> Int {
+  claim result >= 0
+
   last = owners.last() else return 0
   object = owners.size - 1
   gain = if last == owner { points.get(object) else 0 } else { 0 }

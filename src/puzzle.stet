@@ -1,5 +1,6 @@
 // Decides which values make a puzzle. Only this module can make a Puzzle, so every one has passed.
 import ./fairness { Values, budget, is_division, is_envy_free, spends_budget }
+import ./hint
 import ./solver
 
 pub type Puzzle { pub readonly values: Values, pub readonly answer: List<Int> }
@@ -20,6 +21,10 @@ spec fn goes_to_keenest(values: Values, owners: [Int]) -> Bool {
   is_division(values, owners) and every object, owner in owners {
     every points in values.points { points[object] <= values.points[owner][object] }
   }
+}
+
+pub proof fn the_hint_is_true_of_the_answer(puzzle: Puzzle) {
+  claim hint.everybody_gets(puzzle.values, puzzle.answer, hint.fair_share(puzzle.values))
 }
 
 pub type Rejection = wrong_total | no_solution | several_solutions | too_obvious

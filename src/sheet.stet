@@ -1,6 +1,7 @@
 // Draws the pupils' sheet. It's given the values but not the answer, so it can't give that away.
 import markup
-import ./fairness { Values, budget }
+import ./fairness { Values, budget, spends_budget }
+import ./hint
 import ./household { Household, Sibling }
 import ./page { Style, inner_width, margin }
 
@@ -19,6 +20,7 @@ data Card { x: Int, y: Int, width: Int, height: Int }
 
 pub fn draw(house: Household, values: Values, footer: Str) -> Text {
   require house.siblings.size == values.siblings(), house.things.size == values.objects()
+  proved require spends_budget(values)
 
   grid_top = grid_bottom - grid_row_height * (values.siblings() + 1)
   var body: List<Html> = [instructions(values), legend(house.siblings)]
@@ -37,19 +39,19 @@ pub fn draw(house: Household, values: Values, footer: Str) -> Text {
 }
 
 fn instructions(values: Values) -> Html {
+  proved require spends_budget(values)
+
   name_line = page.text(margin + inner_width, 72, "Name: ______________________", Style {
     color: page.faint_ink,
     anchor: :end,
   })
 
-  // Somebody's best pile is worth at least the average of all the piles.
-  fair_share = budget.ceil_div(values.siblings())
   story = page.paragraph(108, [
     "These siblings are clearing out the family house. Each has spread {budget} points over the {values.objects()} objects,",
     "to show what each one is worth to them. Give every object to one sibling by putting a sticker on it.",
     "Nobody may envy anybody: by their own points, each sibling’s pile must be worth at least as much",
     "as each other pile. Just one way works, and it isn’t giving each object to whoever values it most.",
-    "Hint: everybody will need at least {fair_share} of their own points.",
+    "Hint: everybody will need at least {hint.fair_share(values)} of their own points.",
   ])
 
   Html.join([name_line, story])
@@ -132,8 +134,8 @@ fn working_room(top: Int, bottom: Int) -> Html {
 
 // An empty table of piles by siblings, laid out like the key's.
 fn checking_grid(siblings: [Sibling], top: Int) -> Html {
-  hint = "Check your answer: add up each pile by each sibling’s points. Nothing may beat the shaded box in its column."
-  var parts: List<Html> = [page.text(margin, top - 10, hint, Style { size: 15 })]
+  advice = "Check your answer: add up each pile by each sibling’s points. Nothing may beat the shaded box in its column."
+  var parts: List<Html> = [page.text(margin, top - 10, advice, Style { size: 15 })]
   step = (inner_width - grid_label_width) / siblings.size
   for at, sibling in siblings {
     x = margin + grid_label_width + at * step
