@@ -17,7 +17,7 @@ pub type Puzzle { pub readonly values: Values, pub readonly answer: List<Int> }
     if is_envy_free(@values, owners) { not goes_to_keenest(@values, owners) }
   }
 
-spec fn goes_to_keenest(values: Values, owners: [Int]) -> Bool {
+pub spec fn goes_to_keenest(values: Values, owners: [Int]) -> Bool {
   is_division(values, owners) and every object, owner in owners {
     every points in values.points { points[object] <= values.points[owner][object] }
   }
@@ -48,5 +48,40 @@ pub fn Puzzle.of(take values: Values) -> Puzzle {
 
 // Whether another sibling values the object more than `owner` does.
 pub fn is_outbid(values: Values, object: Int, owner: Int) -> Bool {
+  claim result == any rival in 0..values.siblings() {
+    rival != owner and values.points[rival][object] > values.points[owner][object]
+  }
+
   values.points.any(points => points[object] > values.points[owner][object])
+}
+
+// The points that the first `count` objects earn in all, each by its own owner's values.
+spec fn score(values: Values, owners: [Int], count: Int) -> Int {
+  if count <= 0 { return 0 }
+  object = count - 1
+  points = values.points.get(owners.get(object) else -1) else return 0
+  score(values, owners, object) + (points.get(object) else 0)
+}
+
+// The key's footnote says this, of every way to give each object to somebody who values it most.
+pub proof fn keenest_scores_more_but_causes_envy(puzzle: Puzzle, keenest: [Int]) {
+  require goes_to_keenest(puzzle.values, keenest)
+  claim score(puzzle.values, keenest, keenest.size)
+    > score(puzzle.values, puzzle.answer, puzzle.answer.size)
+  claim not is_envy_free(puzzle.values, keenest)
+
+  keenest_scores_most(puzzle.values, keenest, puzzle.answer, keenest.size)
+}
+
+// Another division can only draw level by giving each object to somebody who's just as keen.
+proof fn keenest_scores_most(values: Values, keenest: [Int], owners: [Int], count: Int) {
+  require goes_to_keenest(values, keenest), is_division(values, owners), 0 <= count <= owners.size
+  claim score(values, owners, count) <= score(values, keenest, count)
+  claim if score(values, owners, count) == score(values, keenest, count) {
+    every object in 0..count {
+      values.points[owners[object]][object] == values.points[keenest[object]][object]
+    }
+  }
+
+  if count > 0 { keenest_scores_most(values, keenest, owners, count - 1) }
 }
