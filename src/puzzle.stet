@@ -23,6 +23,12 @@ pub spec fn goes_to_keenest(values: Values, owners: [Int]) -> Bool {
   }
 }
 
+spec fn is_only_solution(values: Values, answer: [Int]) -> Bool {
+  is_envy_free(values, answer) and every owners: List<Int> {
+    if is_envy_free(values, owners) { owners == answer }
+  }
+}
+
 pub proof fn the_hint_is_true_of_the_answer(puzzle: Puzzle) {
   claim hint.everybody_gets(puzzle.values, puzzle.answer, hint.fair_share(puzzle.values))
 }
@@ -32,10 +38,25 @@ pub type Rejection = wrong_total | no_solution | several_solutions | too_obvious
 pub fn Puzzle.of(take values: Values) -> Puzzle {
   claim if succeeds { result.values == old values }
 
+  // Values that keep the rules are never rejected.
+  claim every answer: List<Int> {
+    if spends_budget(old values)
+        and is_only_solution(old values, answer)
+        and not goes_to_keenest(old values, answer) {
+      succeeds
+    }
+  }
+
   if values.points.any(points => points.sum() != budget) { fail Rejection.wrong_total }
 
   solutions = solver.envy_free_divisions(values, limit: 2)
   if solutions.is_empty() { fail Rejection.no_solution }
+  prove if solutions.size > 1 {
+    solutions[0] != solutions[1]
+      and is_envy_free(values, solutions[0])
+      and is_envy_free(values, solutions[1])
+  }
+
   [answer] = solutions else fail Rejection.several_solutions
 
   // Some way of breaking ties gives this answer, unless an object passes over a keener sibling.

@@ -30,9 +30,16 @@ spec fn continues(owners: [Int], dealt: [Int]) -> Bool {
   dealt.size <= owners.size and every object in 0..dealt.size { owners[object] == dealt[object] }
 }
 
+pub spec fn has_no_repeats(divisions: [List<Int>]) -> Bool {
+  every later in 0..divisions.size {
+    every earlier in 0..later { divisions[earlier] != divisions[later] }
+  }
+}
+
 // Returns the envy-free divisions, but stops looking once it has `limit` of them.
 pub fn envy_free_divisions(values: Values, limit: Size) -> List<List<Int>> {
   claim every owners in result { is_envy_free(values, owners) }
+  claim has_no_repeats(result)
   claim if result.size < limit {
     every owners: List<Int> {
       if is_envy_free(values, owners) { result.has(owners) }
@@ -59,7 +66,10 @@ fn Deal.new(values: Values) -> Deal {
 fn Deal.finish_every_way(edit self, values: Values, limit: Size, edit found: List<List<Int>>) {
   proved require @is_right(values)
   proved require every owners in found { is_envy_free(values, owners) }
+  proved require has_no_repeats(found), every owners in found { not continues(owners, @owners) }
   claim @is_right(values) and @owners == old @owners
+  claim has_no_repeats(found)
+  claim every owners in found { (old found).has(owners) or continues(owners, @owners) }
   claim every owners in found { is_envy_free(values, owners) }
   claim found.size >= (old found).size and every owners in old found { found.has(owners) }
   claim if found.size < limit {
@@ -85,6 +95,11 @@ fn Deal.finish_every_way(edit self, values: Values, limit: Size, edit found: Lis
   }
 
   for owner in 0..values.siblings() {
+    // Nothing that's been found gives the next object to this sibling or a later one.
+    invariant every owners in found {
+      if continues(owners, @owners) { owners[@owners.size] < owner }
+    }
+
     // Every solution that gives the next object to an earlier sibling has been found.
     invariant if found.size < limit {
       every owners: List<Int> {
