@@ -7,6 +7,14 @@ import ./key
 import ./sheet
 import ./tuner { Family }
 
+// A sheet is only drawn from the values of an accepted puzzle, whose key has been drawn with the
+// same names, objects and footer.
+claim before sheet.draw(house, values, footer) {
+  any key.draw(keyed_house, solved, keyed_footer) returned _ {
+    keyed_house == house and solved.values == values and keyed_footer == footer
+  }
+}
+
 // Invents a sharing puzzle with just one envy-free division, and saves its sheet and its key as SVG
 // files in FOLDER.
 data Options {

@@ -4,6 +4,7 @@ import ./fairness { Values, budget, spends_budget }
 import ./hint
 import ./household { Household, Sibling }
 import ./page { Style, inner_width, margin }
+import ./solver
 
 const cards_top = 254
 const gap = 10
@@ -21,6 +22,7 @@ data Card { x: Int, y: Int, width: Int, height: Int }
 pub fn draw(house: Household, values: Values, footer: Str) -> Text {
   require house.siblings.size == values.siblings(), house.things.size == values.objects()
   proved require spends_budget(values)
+  claim never uses solver.envy_free_divisions
 
   grid_top = grid_bottom - grid_row_height * (values.siblings() + 1)
   var body: List<Html> = [instructions(values), legend(house.siblings)]
