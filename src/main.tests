@@ -1,5 +1,5 @@
 // These tests run the real main on a simulated machine, and read its pages as a pupil would.
-import server/scenarios { CommandResult, read_file, run_command }
+import server/scenarios { CommandResult, read_file, run_command, write_file }
 import ./model
 
 fn with_tool(scene: fn()) {
@@ -121,5 +121,39 @@ test "says so if it can't save" with scenarios {
   with_tool(() => {
     expect run_command("taken")
       == CommandResult { exit_code: 1, stderr: "envy: \"taken\": it isn't a folder\n" }
+  })
+}
+
+test "whatever fails, a page is never partly saved, and a sheet never lacks its key"
+    with scenarios {
+  options = "--siblings 2 --objects 3 --seed 8"
+  with_tool(() => {
+    expect run_command("whole {options}").exit_code == 0
+    exit_code = simulate(() => run_command("out {options}").exit_code)
+
+    key_page = read_file("out/puzzle-2x3-8-key.svg")
+    sheet_page = read_file("out/puzzle-2x3-8-sheet.svg")
+    expect key_page is none or key_page == saved("whole/puzzle-2x3-8-key.svg")
+    expect sheet_page is none or sheet_page == saved("whole/puzzle-2x3-8-sheet.svg")
+    expect sheet_page is none or key_page is not none
+    expect exit_code != 0 or sheet_page is not none
+  })
+}
+
+test "making a puzzle again replaces its own two files, and no others" with scenarios {
+  with_tool(() => {
+    // Each of the others differs from the first in one part of its recipe.
+    paths = [(2, 5, 1), (3, 5, 1), (2, 6, 1), (2, 5, 2)].flat_map(((siblings, objects, seed)) => {
+      run_command("out --siblings {siblings} --objects {objects} --seed {seed}").stdout
+        .lines()
+        .map(line => Text(line))
+    })
+
+    expect Set.of(paths).size == 8
+    first_pages = paths.first_items(2).map(path => saved(path))
+    for path in paths { write_file(path, "marked") }
+
+    expect run_command("out --siblings 2 --objects 5 --seed 1").exit_code == 0
+    expect paths.map(path => saved(path)) == first_pages + List.filled(6, Text("marked"))
   })
 }
