@@ -1,0 +1,161 @@
+// Reads a page as it would look on paper: what's drawn, where, and in what color. It calls none of
+// the program's code, and panics at any SVG whose effect it doesn't know.
+
+// This is measured in quarters of a millimeter, from the page's top left corner.
+pub data Area { left: Int, top: Int, right: Int, bottom: Int }
+
+pub fn Area.contains(self, other: Area) -> Bool {
+  @left <= other.left and other.right <= @right and @top <= other.top and other.bottom <= @bottom
+}
+
+pub fn Area.overlaps(self, other: Area) -> Bool {
+  @left < other.right and other.left < @right and @top < other.bottom and other.top < @bottom
+}
+
+pub type Kind = words | box | circle | picture
+
+// `content` is the words, or the source of a picture's shapes.
+pub data Mark { kind: Kind, area: Area, fill: Text, stroke: Text, content: Text = "" }
+
+// Returns the marks in the order that they're painted.
+pub fn read(svg: Str) -> List<Mark> {
+  (root, after_root) = next_tag(svg)
+  expect root.get("width") == "210mm" and root.get("height") == "297mm"
+  expect root.get("viewBox") == "0 0 840 1188"
+  expect root.get("font-family") == "Helvetica, Arial, sans-serif"
+
+  // The first rectangle is the paper.
+  var marks = List<Mark>(), rest = after_root.cut_text(`fill="#fff"/>`).1 else panic("no paper")
+  while rest.trim() != "</svg>" {
+    (tag, after) = next_tag(rest)
+    rest = after
+    match tag.name[..] {
+      "g" | "/g" => {}
+      "rect" => marks.push(tag.mark(:box, tag.rectangle()))
+      "circle" => marks.push(tag.mark(:circle, tag.square_around_circle()))
+      "text" => {
+        (words, after_words) = cut_at(after, "</text>")
+        marks.push(tag.mark(:words, tag.area_of(words), words))
+        rest = after_words
+      }
+      "svg" => {
+        expect tag.get("viewBox") == "0 0 64 64"
+        (shapes, after_shapes) = cut_at(after, "</svg>")
+        marks.push(tag.mark(:picture, tag.rectangle(), shapes.trim()))
+        rest = after_shapes
+      }
+      else => panic("can't read a {tag.name}")
+    }
+  }
+
+  marks
+}
+
+data Tag { name: Text, attributes: Map<Text, Text> }
+
+const known_attributes: Str = """
+  class cx cy fill font-family font-size font-weight height r rx stroke stroke-dasharray
+  stroke-linecap stroke-linejoin stroke-width text-anchor viewBox width x xmlns y
+  """
+
+fn cut_at(source: Str, end: Str) -> (Str, Str) {
+  (before, some(after)) = source.cut_text(end) else panic("{end} is missing")
+  (before, after)
+}
+
+fn next_tag(source: Str) -> (Tag, Str) {
+  (inside, rest) = cut_at(source.trim_start().strip_prefix("<") else panic("stray words"), ">")
+  (name, listed) = inside.cut(' ')
+  var attributes = Map<Text, Text>()
+  for pair in (listed else "").replace("'", `"`).split('"').list().chunks(2) {
+    [label, value] = pair else continue
+    attribute = label.trim().trim_suffix("=")
+    if not known_attributes.words().has(attribute) { panic("can't read {attribute}") }
+    attributes[attribute] = value
+  }
+
+  (Tag { name, attributes }, rest)
+}
+
+fn Tag.get(self, attribute: Str) -> Text { @attributes.get(attribute) else "none" }
+fn Tag.number(self, attribute: Str) -> Int { @get(attribute).to_int() else panic("no {attribute}") }
+
+fn Tag.mark(self, kind: Kind, area: Area, content: Str = "") -> Mark {
+  Mark { kind, area, fill: @get("fill"), stroke: @get("stroke"), content }
+}
+
+fn Tag.rectangle(self) -> Area {
+  (left, top) = (@number("x"), @number("y"))
+  Area { left, top, right: left + @number("width"), bottom: top + @number("height") }
+}
+
+fn Tag.square_around_circle(self) -> Area {
+  (x, y, radius) = (@number("cx"), @number("cy"), @number("r"))
+  Area { left: x - radius, top: y - radius, right: x + radius, bottom: y + radius }
+}
+
+fn Tag.area_of(self, words: Str) -> Area {
+  size = @number("font-size")
+  widths = if @number("font-weight") >= 700 { bold_widths } else { regular_widths }
+
+  // A curly apostrophe is no wider than a comma.
+  width = (words.replace("’", ",").bytes.sum(byte => widths[Int(byte) - 32]) * size).ceil_div(1000)
+  left = @number("x") - match @get("text-anchor")[..] {
+    "start" => 0
+    "middle" => width / 2
+    "end" => width
+    else => panic("can't read that anchor")
+  }
+
+  baseline = @number("y")
+  Area { left, top: baseline - size * 3 / 4, right: left + width, bottom: baseline + size / 4 }
+}
+
+// The widths of the printable ASCII characters in Helvetica and Arial, at a font size of 1,000.
+const regular_widths: List<Int> = [
+  278, 278, 355, 556, 556, 889, 667, 191, 333, 333, 389, 584, 278, 333, 278, 278, 556, 556, 556,
+  556, 556, 556, 556, 556, 556, 556, 278, 278, 584, 584, 584, 556, 1015, 667, 667, 722, 722, 667,
+  611, 778, 722, 278, 500, 667, 556, 833, 722, 778, 667, 778, 722, 667, 611, 722, 667, 944, 667,
+  667, 611, 278, 278, 278, 469, 556, 333, 556, 556, 500, 556, 556, 278, 556, 556, 222, 222, 500,
+  222, 833, 556, 556, 556, 556, 333, 500, 278, 556, 500, 722, 500, 500, 500, 334, 260, 334, 584,
+]
+
+const bold_widths: List<Int> = [
+  278, 333, 474, 556, 556, 889, 722, 238, 333, 333, 389, 584, 278, 333, 278, 278, 556, 556, 556,
+  556, 556, 556, 556, 556, 556, 556, 333, 333, 584, 584, 584, 611, 975, 722, 722, 722, 722, 667,
+  611, 778, 722, 278, 556, 722, 611, 833, 722, 778, 667, 778, 722, 667, 611, 722, 667, 944, 667,
+  667, 611, 333, 278, 333, 584, 556, 333, 556, 611, 556, 611, 556, 333, 611, 611, 278, 278, 556,
+  278, 889, 611, 611, 611, 611, 389, 556, 333, 611, 556, 778, 556, 556, 500, 389, 280, 389, 584,
+]
+
+// The red, green and blue in "#rgb" or "#rrggbb", from 0 to 255.
+fn channels(color: Str) -> List<Int> {
+  color[1..].bytes.chunks(color.size / 3).map(digits => {
+    value = digits.parse_digits(16) else panic("{color} isn't a color")
+    if digits.size == 1 { value * 17 } else { value }
+  })
+}
+
+fn brightness(color: Str) -> Int { channels(color).sum() / 3 }
+
+// Printers can't reach the edge, so this leaves 7 mm all around.
+const printable = Area { left: 28, top: 28, right: 812, bottom: 1160 }
+
+// Everything is on the paper and big enough to see, and nothing runs into anything else or hides
+// it.
+pub fn expect_legible(marks: [Mark]) {
+  for at, mark in marks {
+    expect printable.contains(mark.area)
+    expect min(mark.area.right - mark.area.left, mark.area.bottom - mark.area.top)
+      >= if mark.kind is :words { 6 } else { 20 }
+
+    var background: Str = "#fff"
+    for earlier in marks[..at] {
+      if not earlier.area.overlaps(mark.area) { continue }
+      expect earlier.kind == :box and earlier.area.contains(mark.area)
+      if earlier.fill != "none" { background = earlier.fill }
+    }
+
+    if mark.kind is :words { expect brightness(background) - brightness(mark.fill) >= 100 }
+  }
+}

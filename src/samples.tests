@@ -1,0 +1,35 @@
+// A ready-made puzzle of every size, so that the pages' tests needn't wait for the tuner.
+import random
+import ./fairness { Points, Values }
+import ./household { Household }
+import ./puzzle { Puzzle }
+import ./tuner { Family }
+
+// Each paragraph is a puzzle, with a line of points for each sibling.
+const file: [u8] = embed "samples.txt"
+
+fn read_points(line: Str) -> List<Points> {
+  line.words().map(word => Points(word.to_int() else panic("{word} isn't a whole number")))
+}
+
+pub fn all() -> List<Values> {
+  file.utf8_lossy()
+    .split_text("\n\n")
+    .map(paragraph => Values { points: paragraph.lines().map(line => read_points(line)) })
+}
+
+pub fn household_for(values: Values, seed: u64) -> Household {
+  var rng = random.new(seed)
+  household.invent(values.siblings(), values.objects(), edit rng)
+}
+
+test "there's a sample of every size, and each is a puzzle" {
+  sizes = Family.all.flat_map(family => {
+    List.filled_by(family.most_objects - family.fewest_objects + 1, extra => {
+      (family.siblings, Size(family.fewest_objects + extra))
+    })
+  })
+
+  expect all().map(values => (values.siblings(), values.objects())) == sizes
+  for values in all() { expect Puzzle.of(values) succeeds }
+}
