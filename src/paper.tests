@@ -12,6 +12,16 @@ pub fn Area.overlaps(self, other: Area) -> Bool {
   @left < other.right and other.left < @right and @top < other.bottom and other.top < @bottom
 }
 
+// Whether this reaches across the line through the other's middle.
+pub fn Area.is_level_with(self, other: Area) -> Bool {
+  @top <= (other.top + other.bottom) / 2 <= @bottom
+}
+
+// Rounding may leave the two middles a unit apart.
+pub fn Area.is_centered_under(self, other: Area) -> Bool {
+  other.bottom <= @top and ((@left + @right) - (other.left + other.right)).abs() <= 2
+}
+
 pub type Kind = words | box | circle | picture
 
 // `content` is the words, or the source of a picture's shapes.
@@ -137,6 +147,71 @@ fn channels(color: Str) -> List<Int> {
 }
 
 fn brightness(color: Str) -> Int { channels(color).sum() / 3 }
+
+// What anybody would call a color, going by its hue.
+pub fn color_name(color: Str) -> Str {
+  if color == "none" { return "none" }
+  [red, green, blue] = channels(color) else panic("{color} isn't a color")
+  strongest = max(red, max(green, blue))
+  range = strongest - min(red, min(green, blue))
+  if range < 16 {
+    return if strongest == 255 { "white" } else { "gray" }
+  }
+
+  hue = if strongest == red {
+    60 * (green - blue) / range
+  } else if strongest == green {
+    120 + 60 * (blue - red) / range
+  } else {
+    240 + 60 * (red - green) / range
+  }
+
+  name_of_hue(hue.floor_mod(360))
+}
+
+table name_of_hue(degrees: Int) -> Str {
+  0..=15 or 345..=359 => "red"
+  40..=65             => "yellow"
+  90..=160            => "green"
+  200..=240           => "blue"
+  260..=300           => "purple"
+  else                => "hard to name"
+}
+
+// The marks of one kind in an area, from the top down and then from left to right.
+pub fn find(marks: [Mark], kind: Kind, area: Area = printable) -> List<Mark> {
+  marks
+    .filter(mark => mark.kind == kind and area.contains(mark.area))
+    .sorted_by(mark => (mark.area.top, mark.area.left))
+}
+
+pub fn words_in(marks: [Mark], area: Area = printable) -> List<Text> {
+  find(marks, :words, area).map(mark => mark.content)
+}
+
+pub fn only(marks: [Mark]) -> Mark {
+  expect marks.size == 1
+  marks[0]
+}
+
+pub fn labeled(marks: [Mark], words: Str) -> Mark {
+  only(marks.filter(mark => mark.kind is :words and mark.content == words))
+}
+
+// The nearest mark of this kind that's level with the label, and to its left.
+pub fn beside(marks: [Mark], kind: Kind, label: Mark) -> Mark {
+  find(marks, kind)
+      .filter(mark => mark.area.is_level_with(label.area) and mark.area.right <= label.area.left)
+      .max_by(mark => mark.area.right)
+    else panic("no {kind} is beside {label.content}")
+}
+
+// The marks of this kind that are in a table's cell.
+pub fn in_cell(marks: [Mark], kind: Kind, row_label: Mark, heading: Mark) -> List<Mark> {
+  find(marks, kind).filter(mark => {
+    mark.area.is_level_with(row_label.area) and mark.area.is_centered_under(heading.area)
+  })
+}
 
 // Printers can't reach the edge, so this leaves 7 mm all around.
 const printable = Area { left: 28, top: 28, right: 812, bottom: 1160 }

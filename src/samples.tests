@@ -3,6 +3,7 @@ import random
 import ./fairness { Points, Values }
 import ./household { Household }
 import ./puzzle { Puzzle }
+import ./things { Thing }
 import ./tuner { Family }
 
 // Each paragraph is a puzzle, with a line of points for each sibling.
@@ -18,9 +19,19 @@ pub fn all() -> List<Values> {
     .map(paragraph => Values { points: paragraph.lines().map(line => read_points(line)) })
 }
 
+// These are in the siblings' order, as README.md lists them.
+pub const sticker_colors: List<Text> = ["red", "blue", "green", "yellow", "purple"]
+
 pub fn household_for(values: Values, seed: u64) -> Household {
   var rng = random.new(seed)
   household.invent(values.siblings(), values.objects(), edit rng)
+}
+
+// The shapes that are drawn for the object with this title.
+pub fn picture_of(title: Str) -> Text {
+  thing = Thing.all.first_where(thing => thing.title == title) else panic("no {title} is known")
+  source = thing.picture(0, 0, 64).xml()
+  (source.cut('>').1 else panic("no shapes")).trim_suffix("</svg>").trim()
 }
 
 test "there's a sample of every size, and each is a puzzle" {
