@@ -117,6 +117,18 @@ test "refuses sizes that it can't make" with scenarios {
   })
 }
 
+test "each family takes the numbers of objects that README.md lists" with scenarios {
+  (siblings, fewest, most) = each((2, 3, 8), (3, 5, 10), (4, 7, 12), (5, 10, 12))
+  with_tool(() => {
+    for objects in [fewest - 1, most + 1] {
+      expect run_command("out --siblings {siblings} --objects {objects}") == CommandResult {
+        exit_code: 2,
+        stderr: "envy: --objects must be from {fewest} to {most} for {siblings} siblings (see --help)\n",
+      }
+    }
+  })
+}
+
 test "says so if it can't save" with scenarios {
   with_tool(() => {
     expect run_command("taken")

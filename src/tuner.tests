@@ -39,3 +39,7 @@ test "any seed makes a good puzzle" (seed: u64) {
 test "each family's usual size is one that it can share" {
   expect Family.all.all(family => family.can_share(family.usual_objects))
 }
+
+test "the usual sizes are those that README.md lists" {
+  expect Family.all.map(family => family.usual_objects) == [6, 7, 9, 11]
+}

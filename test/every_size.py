@@ -1,8 +1,11 @@
 #!/usr/bin/env python3
 """Makes a puzzle of every size with the built program, solves its sheet, and compares the key."""
+import itertools
 import os
+import re
 import subprocess
 import xml.etree.ElementTree as ElementTree
+from pathlib import Path
 
 SVG = "{http://www.w3.org/2000/svg}"
 SIZES = {2: range(3, 9), 3: range(5, 11), 4: range(7, 13), 5: range(10, 13)}
@@ -56,9 +59,20 @@ def check(siblings, objects, seed):
     points = list(zip(*columns))
     assert len(cards) == objects and len(points) == siblings, sheet
     assert all(sum(row) == 100 for row in points), sheet
+    assert all(min(row) >= 2 for row in points), sheet
+    for row, other in itertools.combinations(points, 2):
+        # Moving a point changes two values by one.
+        assert sum(abs(mine - theirs) for mine, theirs in zip(row, other)) >= 2 * 12, sheet
 
     solutions = solve(points)
     assert len(solutions) == 1, f"{sheet} has {len(solutions)} solutions"
+
+    hint = int(re.search(r"will need at least (\d+) of", Path(sheet).read_text("utf-8"))[1])
+    for row, pile in zip(points, solutions[0]):
+        assert sum(row[at] for at in range(objects) if pile >> at & 1) >= hint, sheet
+
+    footer = f">Puzzle {seed} for {siblings} siblings and {objects} objects<"
+    assert all(footer in Path(page).read_text("utf-8") for page in (sheet, key)), sheet
 
     expected, is_obvious = [], True
     for owner, pile in enumerate(solutions[0]):
