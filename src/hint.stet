@@ -48,9 +48,7 @@ proof fn piles_hold_every_point(points: [Points], owners: [Int], siblings: Int) 
   require owners.size <= points.size, siblings > 0, every owner in owners { 0 <= owner < siblings }
   claim first_piles_worth(points, owners, siblings) == points[..owners.size].sum()
 
-  if owners.is_empty() {
-    piles_are_limited(points, owners, siblings, 0)
-  } else {
+  if not owners.is_empty() {
     one_pile_gains(points, owners, siblings)
     piles_hold_every_point(points, owners[..owners.size - 1], siblings)
   }
