@@ -17,6 +17,8 @@
 6. The key shows the answer to that same sheet, and every pile as each sibling would value it.
 7. Each sibling's points add up to 100, as the sheet says.
 8. The sheet's hint is true: in the answer, everybody has at least that many of their own points.
+9. On both pages, each name, color, picture and number stands with the sibling or the object that it
+   belongs to. Everything fits on the paper, and nothing overlaps.
 
 ## Other rules
 - Every object is worth at least 2 points to everybody.

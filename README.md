@@ -30,22 +30,42 @@ with more than about nine objects are very hard to solve by hand.
 
 ## What's proved
 
-The tuner only proposes values. A search checks them on every run, and is proved to miss no
-envy-free division. So for every puzzle that it accepts:
+The tuner only proposes values. They're checked on every run, by a search that's proved to miss no
+envy-free division and to count none twice. So for every puzzle that's accepted:
 
+- Each sibling's points add up to 100.
 - The answer gives each object, whole, to exactly one sibling.
 - Everybody likes their own pile at least as much as anyone else's.
 - No other division is free of envy.
-- Giving each object to whoever values it most doesn't solve it, however ties are broken.
+- Giving each object to whoever values it most doesn't solve it, however ties are broken. As the
+  key's footnote says, it would score more in all, but leave somebody envious.
+- The hint is true: in the answer, everybody has at least 100 points over the number of siblings,
+  rounded up.
 
-The function that adds up the key's totals is proved too.
+The check never rejects values that keep those rules.
+
+These are proved of the pages:
+
+- A sheet is only drawn from an accepted puzzle's values, and after a key has been drawn for that
+  puzzle with the same names, objects and footer.
+- Drawing a sheet never runs the search for the answer.
+- The functions that work out the hint, add up the key's totals and choose its stars are right.
+
+The proofs stop at those numbers. They say nothing about the SVG that shows them, or about saving
+it. Nor do they show that a run finishes, or that it can't panic.
 
 ## What's only tested
 
-- That the pages show those values, that answer and those totals in the right places. Tests read
-  the numbers off a sheet of every size, solve it another way, and compare the key.
+- That the pages put the right things in the right places. Tests find them by position, on a sheet
+  and a key of each of the 21 sizes: the wording and the hint, the legend's colors, each card's
+  picture and points, the checking grid's shading, and the key's columns, piles, boxes and stars.
+- That everything fits on the paper, and nothing overlaps. Words are measured as Helvetica or Arial
+  would set them, so a browser that has neither may differ.
+- That the saved pages agree. A script reads the numbers off a sheet of every size, solves it another
+  way, and compares the hint and the key.
 - That the tuner finds a puzzle at every size. It keeps trying until it does.
-- That each sibling's points add up to 100, and that no two siblings nearly agree.
+- That nothing is worth under 2 points, and that no two siblings nearly agree.
 - That a seed makes the same pages again.
+- That a crash or a failing disk never leaves a page partly saved, or a sheet without its key.
 
-The pictures and the layout were checked by eye.
+That each picture looks like its title was only checked by eye.
