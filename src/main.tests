@@ -1,5 +1,5 @@
 // These tests run the real main on a simulated machine, and read its pages as a pupil would.
-import server/scenarios { CommandResult, read_file, run_command, write_file }
+import server/scenarios { CommandResult, read_file, run_command, start_command, write_file }
 import ./model
 
 fn with_tool(scene: fn()) {
@@ -149,6 +149,16 @@ test "whatever fails, a page is never partly saved, and a sheet never lacks its 
     expect sheet_page is none or sheet_page == saved("whole/puzzle-2x3-8-sheet.svg")
     expect sheet_page is none or key_page is not none
     expect exit_code != 0 or sheet_page is not none
+  })
+}
+
+test "both pages are saved even if nobody reads their names" with scenarios {
+  with_tool(() => {
+    tool = start_command("out --seed 1")
+    tool.close_output()
+    expect tool.wait_for_exit(10s) == 141
+    expect read_file("out/puzzle-3x7-1-key.svg") is not none
+    expect read_file("out/puzzle-3x7-1-sheet.svg") is not none
   })
 }
 
