@@ -15,6 +15,11 @@ claim before sheet.draw(house, values, footer) {
   }
 }
 
+// Printing to a closed pipe ends the program, so nothing is printed while a page is still unsaved.
+claim before io.save(_, _) {
+  Console.print never called and Stdout.write never called and Stdout.write_unbuffered never called
+}
+
 // Invents a sharing puzzle with just one envy-free division, and saves its sheet and its key as SVG
 // files in FOLDER.
 data Options {
