@@ -28,4 +28,5 @@
   rounded up.
 - The key stars each object that somebody values more than its owner does.
 - The key is saved before the sheet. Making a puzzle again replaces its own two files, and no others.
+- The names are only printed once both pages are saved, so a run that fails prints neither.
 - A seed's puzzle depends on the tuner, the names and the objects, so changing those changes it.

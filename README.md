@@ -15,7 +15,8 @@ sibling's points, and a **key** that shows every pile as each sibling would valu
 
 It saves both pages in the folder and prints their names, such as `puzzles/puzzle-4x9-42-key.svg`
 and `puzzles/puzzle-4x9-42-sheet.svg`. Each page's footer has the seed and the sizes that make it
-again. It exits with 2 for a wrong option, and with 1 if it can't save.
+again. It exits with 2 for a wrong option, and with 1 if it can't save. If it saves the pages but
+can't print their names, it exits with 141 for a closed pipe, and otherwise with 101.
 
 | Siblings | Objects | By default | Stickers               |
 |----------|---------|------------|------------------------|
@@ -50,9 +51,10 @@ These are proved of the pages:
   puzzle with the same names, objects and footer.
 - Drawing a sheet never runs the search for the answer.
 - The functions that work out the hint, add up the key's totals and choose its stars are right.
+- Nothing goes to standard output before a page is saved, so a closed pipe can't cost a page.
 
-The proofs stop at those numbers. They say nothing about the SVG that shows them, or about saving
-it. Nor do they show that a run finishes, or that it can't panic.
+The proofs stop at those numbers. They say nothing about the SVG that shows them, or about what
+ends up on the disk. Nor do they show that a run finishes, or that it can't panic.
 
 ## What's only tested
 

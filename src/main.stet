@@ -64,15 +64,13 @@ fn save_puzzle(recipe: Recipe, folder: Path) {
 
   // The whole recipe is in the name, so that one puzzle's page never replaces another's.
   name = "puzzle-{family.siblings}x{objects}-{seed}"
+  key_path: Path = "{folder}/{name}-key.svg"
+  sheet_path: Path = "{folder}/{name}-sheet.svg"
 
   // The key goes first, so that a failure can't leave a sheet that has no key.
-  save_page("{folder}/{name}-key.svg", key.draw(house, puzzle, footer))
-  save_page("{folder}/{name}-sheet.svg", sheet.draw(house, puzzle.values, footer))
-}
-
-fn save_page(path: Path, svg: Str) {
-  io.save(path, svg)
-  Console.print("{path}")
+  io.save(key_path, key.draw(house, puzzle, footer))
+  io.save(sheet_path, sheet.draw(house, puzzle.values, footer))
+  Console.print("{key_path}\n{sheet_path}")
 }
 
 fn main() -> u8 {
