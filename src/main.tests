@@ -1,4 +1,5 @@
 // These tests run the real main on a simulated machine, and read its pages as a pupil would.
+import system
 import server/scenarios { CommandResult, read_file, run_command, start_command, write_file }
 import ./model
 
@@ -159,6 +160,16 @@ test "both pages are saved even if nobody reads their names" with scenarios {
     expect tool.wait_for_exit(10s) == 141
     expect read_file("out/puzzle-3x7-1-key.svg") is not none
     expect read_file("out/puzzle-3x7-1-sheet.svg") is not none
+  })
+}
+
+test "it prints the pages' real names, even if the folder's isn't UTF-8" with scenarios {
+  folder = concat(["caf", [0xe9]])  // This is café in Latin-1.
+  with_tool(() => {
+    tool = start_command("{system.decode_file_name(folder)} --seed 1")
+    expect tool.wait_for_exit(10s) == 0
+    expect tool.stdout_bytes()
+      == concat([folder, "/puzzle-3x7-1-key.svg\n", folder, "/puzzle-3x7-1-sheet.svg\n"])
   })
 }
 
