@@ -2,6 +2,7 @@
 import cli
 import io
 import random
+import system { Stdout }
 import ./household
 import ./key
 import ./sheet
@@ -70,7 +71,7 @@ fn save_puzzle(recipe: Recipe, folder: Path) {
   // The key goes first, so that a failure can't leave a sheet that has no key.
   io.save(key_path, key.draw(house, puzzle, footer))
   io.save(sheet_path, sheet.draw(house, puzzle.values, footer))
-  Console.print("{key_path}\n{sheet_path}")
+  Stdout.write(system.raw_name_bytes("{key_path}\n{sheet_path}\n"))
 }
 
 fn main() -> u8 {
