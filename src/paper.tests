@@ -35,7 +35,14 @@ pub fn read(svg: Str) -> List<Mark> {
   expect root.get("font-family") == "Helvetica, Arial, sans-serif"
 
   // The first rectangle is the paper.
-  var marks = List<Mark>(), rest = after_root.cut_text(`fill="#fff"/>`).1 else panic("no paper")
+  (head, some(body)) = after_root.cut_text(`fill="#fff"/>`) else panic("no paper")
+
+  // These measurements only hold in print if the page asks for paper of its own size, with no
+  // margin. Otherwise a browser shrinks it, or splits it in two.
+  expect print_settings(head)
+    == Map.of_pairs([("size", "{root.get("width")} {root.get("height")}"), ("margin", "0")])
+
+  var marks = List<Mark>(), rest = body
   while rest.trim() != "</svg>" {
     (tag, after) = next_tag(rest)
     rest = after
@@ -59,6 +66,16 @@ pub fn read(svg: Str) -> List<Mark> {
   }
 
   marks
+}
+
+// What the style sheet asks of the printer, which is all that it may do.
+fn print_settings(head: Str) -> Map<Text, Text> {
+  after = head.cut_text("<style>").1 else return Map()
+  rule = cut_at(after, "</style>").0.strip_prefix("@page \{") else panic("can't read that style")
+  Map.of(rule.trim_suffix("}").split(';').list(), setting => {
+    (name, value) = cut_at(setting, ":")
+    (Text(name.trim()), Text(value.trim()))
+  })
 }
 
 data Tag { name: Text, attributes: Map<Text, Text> }
