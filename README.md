@@ -2,7 +2,7 @@
 
 Makes sharing puzzles that pupils solve with colored stickers. A few siblings value the same
 belongings differently, and just one division leaves nobody wanting another's pile. Each puzzle is
-two A4 pages of SVG, which any browser can print: a **sheet** that pictures the objects with each
+two A4 pages of SVG, to print from a browser: a **sheet** that pictures the objects with each
 sibling's points, and a **key** that shows every pile as each sibling would value it.
 
 ## Running it
@@ -63,6 +63,8 @@ ends up on the disk. Nor do they show that a run finishes, or that it can't pani
   picture and points, the checking grid's shading, and the key's columns, piles, boxes and stars.
 - That everything fits on the paper, and nothing overlaps. Words are measured as Helvetica or Arial
   would set them, so a browser that has neither may differ.
+- That each page prints at full size on one piece of A4. A script prints them with Chromium, if it's
+  installed. No other browser has been tried.
 - That the saved pages agree. A script reads the numbers off a sheet of every size, solves it another
   way, and compares the hint and the key.
 - That the tuner finds a puzzle at every size. It keeps trying until it does.

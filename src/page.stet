@@ -11,6 +11,10 @@ pub const ink: Str = "#2b2630"
 pub const faint_ink: Str = "#6b6672"
 pub const line_color: Str = "#c4bfc9"
 
+// Without this, a browser would shrink the page to add margins, or split it over other paper. In an
+// SVG a style is read as markup, so keep it fixed text, with no < or &.
+const print_style: Html = "<style>@page \{ size: 210mm 297mm; margin: 0 }</style>"
+
 pub type Anchor = start | middle | end
 
 pub data Style { size: Int = 16, color: Str = ink, anchor: Anchor = :start, is_bold: Bool = false }
@@ -56,6 +60,7 @@ pub fn document(title: Str, footer: Str, body: [Html]) -> Text {
   svg: Html = """
     <svg xmlns="http://www.w3.org/2000/svg" width="210mm" height="297mm" viewBox="0 0 {width} {height}" font-family="Helvetica, Arial, sans-serif">
     <title>{title}</title>
+    {print_style}
     <rect width="{width}" height="{height}" fill="#fff"/>
     {heading}{Html.join(body)}{small_print}</svg>
 
