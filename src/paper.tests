@@ -27,8 +27,12 @@ pub type Kind = words | box | circle | picture
 // `content` is the words, or the source of a picture's shapes.
 pub data Mark { kind: Kind, area: Area, fill: Text, stroke: Text, content: Text = "" }
 
+// The pages ask for Helvetica or Arial, which are equally wide. On Linux, a browser that has
+// neither usually falls back to DejaVu Sans, which is much wider.
+pub type Font = helvetica | dejavu
+
 // Returns the marks in the order that they're painted.
-pub fn read(svg: Str) -> List<Mark> {
+pub fn read(svg: Str, font: Font = :helvetica) -> List<Mark> {
   (root, after_root) = next_tag(svg)
   expect root.get("width") == "210mm" and root.get("height") == "297mm"
   expect root.get("viewBox") == "0 0 840 1188"
@@ -52,7 +56,7 @@ pub fn read(svg: Str) -> List<Mark> {
       "circle" => marks.push(tag.mark(:circle, tag.square_around_circle()))
       "text" => {
         (words, after_words) = cut_at(after, "</text>")
-        marks.push(tag.mark(:words, tag.area_of(words), words))
+        marks.push(tag.mark(:words, tag.area_of(words, font), words))
         rest = after_words
       }
       "svg" => {
@@ -121,9 +125,9 @@ fn Tag.square_around_circle(self) -> Area {
   Area { left: x - radius, top: y - radius, right: x + radius, bottom: y + radius }
 }
 
-fn Tag.area_of(self, words: Str) -> Area {
+fn Tag.area_of(self, words: Str, font: Font) -> Area {
   size = @number("font-size")
-  widths = if @number("font-weight") >= 700 { bold_widths } else { regular_widths }
+  widths = widths_in(font, is_bold: @number("font-weight") >= 700)
 
   // A curly apostrophe is no wider than a comma.
   width = (words.replace("’", ",").bytes.sum(byte => widths[Int(byte) - 32]) * size).ceil_div(1000)
@@ -138,8 +142,15 @@ fn Tag.area_of(self, words: Str) -> Area {
   Area { left, top: baseline - size * 3 / 4, right: left + width, bottom: baseline + size / 4 }
 }
 
-// The widths of the printable ASCII characters in Helvetica and Arial, at a font size of 1,000.
-const regular_widths: List<Int> = [
+// The widths of the printable ASCII characters, at a font size of 1,000.
+table widths_in(font: Font, is_bold: Bool) -> List<Int> {
+  :helvetica | false => helvetica_widths
+  :helvetica | true  => helvetica_bold_widths
+  :dejavu    | false => dejavu_widths
+  :dejavu    | true  => dejavu_bold_widths
+}
+
+const helvetica_widths: List<Int> = [
   278, 278, 355, 556, 556, 889, 667, 191, 333, 333, 389, 584, 278, 333, 278, 278, 556, 556, 556,
   556, 556, 556, 556, 556, 556, 556, 278, 278, 584, 584, 584, 556, 1015, 667, 667, 722, 722, 667,
   611, 778, 722, 278, 500, 667, 556, 833, 722, 778, 667, 778, 722, 667, 611, 722, 667, 944, 667,
@@ -147,12 +158,28 @@ const regular_widths: List<Int> = [
   222, 833, 556, 556, 556, 556, 333, 500, 278, 556, 500, 722, 500, 500, 500, 334, 260, 334, 584,
 ]
 
-const bold_widths: List<Int> = [
+const helvetica_bold_widths: List<Int> = [
   278, 333, 474, 556, 556, 889, 722, 238, 333, 333, 389, 584, 278, 333, 278, 278, 556, 556, 556,
   556, 556, 556, 556, 556, 556, 556, 333, 333, 584, 584, 584, 611, 975, 722, 722, 722, 722, 667,
   611, 778, 722, 278, 556, 722, 611, 833, 722, 778, 667, 778, 722, 667, 611, 722, 667, 944, 667,
   667, 611, 333, 278, 333, 584, 556, 333, 556, 611, 556, 611, 556, 333, 611, 611, 278, 278, 556,
   278, 889, 611, 611, 611, 611, 389, 556, 333, 611, 556, 778, 556, 556, 500, 389, 280, 389, 584,
+]
+
+const dejavu_widths: List<Int> = [
+  318, 401, 460, 838, 636, 950, 780, 275, 390, 390, 500, 838, 318, 361, 318, 337, 636, 636, 636,
+  636, 636, 636, 636, 636, 636, 636, 337, 337, 838, 838, 838, 531, 1000, 684, 686, 698, 770, 632,
+  575, 775, 752, 295, 295, 656, 557, 863, 748, 787, 603, 787, 695, 635, 611, 732, 684, 989, 685,
+  611, 685, 390, 337, 390, 838, 500, 500, 613, 635, 550, 635, 615, 352, 635, 634, 278, 278, 579,
+  278, 974, 634, 612, 635, 635, 411, 521, 392, 634, 592, 818, 592, 592, 525, 636, 337, 636, 838,
+]
+
+const dejavu_bold_widths: List<Int> = [
+  348, 456, 521, 838, 696, 1002, 872, 306, 457, 457, 523, 838, 380, 415, 380, 365, 696, 696, 696,
+  696, 696, 696, 696, 696, 696, 696, 400, 400, 838, 838, 838, 580, 1000, 774, 762, 734, 830, 683,
+  683, 821, 837, 372, 372, 775, 637, 995, 837, 850, 733, 850, 770, 720, 682, 812, 774, 1103, 771,
+  724, 725, 457, 365, 457, 838, 500, 500, 675, 716, 593, 716, 678, 435, 716, 712, 343, 343, 665,
+  343, 1042, 712, 687, 716, 716, 493, 595, 478, 712, 652, 924, 645, 652, 582, 712, 365, 712, 838,
 ]
 
 // The red, green and blue in "#rgb" or "#rrggbb", from 0 to 255.

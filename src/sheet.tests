@@ -12,6 +12,13 @@ test "at every size, the sheet fits its page and nothing overlaps" (seed: u64) {
   }
 }
 
+test "no instruction runs off the paper if the browser falls back to DejaVu Sans" {
+  values = samples.all()[0]
+  svg = draw(samples.household_for(values, seed: 0), values, "The footer")
+  on_paper = paper.words_in(paper.read(svg, :dejavu))
+  expect paper.words_in(paper.read(svg)).filter(words => not on_paper.has(words)) == []
+}
+
 // Tries a sheet of every size, with other names and objects for each.
 fn for_each_sheet(check: fn(Household, Values, [Mark])) {
   for at, values in samples.all() {
