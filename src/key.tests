@@ -7,9 +7,10 @@ fn marks_for(house: Household, solved: Puzzle) -> List<Mark> {
   paper.read(draw(house, solved, "The footer"))
 }
 
-test "at every size, the key fits its page and nothing overlaps" (seed: u64) {
+test "at every size and in each font, the key fits its page and nothing overlaps" (seed: u64) {
   for values in samples.all() {
-    paper.expect_legible(marks_for(samples.household_for(values, seed), Puzzle.of(values)))
+    house = samples.household_for(values, seed)
+    paper.expect_legible(draw(house, Puzzle.of(values), samples.longest_footer))
   }
 }
 

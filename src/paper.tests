@@ -260,9 +260,13 @@ pub fn in_cell(marks: [Mark], kind: Kind, row_label: Mark, heading: Mark) -> Lis
 // Printers can't reach the edge, so this leaves 7 mm all around.
 const printable = Area { left: 28, top: 28, right: 812, bottom: 1160 }
 
-// Everything is on the paper and big enough to see, and nothing runs into anything else or hides
-// it.
-pub fn expect_legible(marks: [Mark]) {
+// In each font, everything is on the paper and big enough to see, and nothing runs into anything
+// else or hides it.
+pub fn expect_legible(svg: Str) {
+  for font in Font.all { expect_marks_legible(read(svg, font)) }
+}
+
+fn expect_marks_legible(marks: [Mark]) {
   for at, mark in marks {
     expect printable.contains(mark.area)
     expect min(mark.area.right - mark.area.left, mark.area.bottom - mark.area.top)

@@ -22,6 +22,8 @@ pub fn all() -> List<Values> {
 // These are in the siblings' order, as README.md lists them.
 pub const sticker_colors: List<Text> = ["red", "blue", "green", "yellow", "purple"]
 
+pub const longest_footer: Str = "Puzzle 18446744073709551615 for 5 siblings and 12 objects"
+
 pub fn household_for(values: Values, seed: u64) -> Household {
   var rng = random.new(seed)
   household.invent(values.siblings(), values.objects(), edit rng)

@@ -6,9 +6,9 @@ fn marks_for(house: Household, values: Values) -> List<Mark> {
   paper.read(draw(house, values, "The footer"))
 }
 
-test "at every size, the sheet fits its page and nothing overlaps" (seed: u64) {
+test "at every size and in each font, the sheet fits its page and nothing overlaps" (seed: u64) {
   for values in samples.all() {
-    paper.expect_legible(marks_for(samples.household_for(values, seed), values))
+    paper.expect_legible(draw(samples.household_for(values, seed), values, samples.longest_footer))
   }
 }
 
