@@ -62,7 +62,7 @@ ends up on the disk. Nor do they show that a run finishes, or that it can't pani
   and a key of each of the 21 sizes: the wording and the hint, the legend's colors, each card's
   picture and points, the checking grid's shading, and the key's columns, piles, boxes and stars.
 - That everything fits on the paper, and nothing overlaps. Words are measured as Helvetica or Arial
-  would set them, so a browser that has neither may differ.
+  would set them, and also in DejaVu Sans, the wider font that Linux usually falls back to.
 - That each page prints at full size on one piece of A4. A script prints them with Chromium, if it's
   installed. No other browser has been tried.
 - That the saved pages agree. A script reads the numbers off a sheet of every size, solves it another

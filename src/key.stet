@@ -38,7 +38,9 @@ pub fn draw(house: Household, solved: Puzzle, footer: Str) -> Text {
 
   var top = table_top
   for at, sibling in house.siblings {
-    body.push(page.judge_heading(grid.column_middle(at), table_top - 12, sibling))
+    body.push(
+      page.judge_heading(grid.column_middle(at), table_top - 12, grid.column_width, sibling)
+    )
     body.push(pile(house, solved, at, grid, top))
     top += total_height + solved.answer.count(owner => owner == at) * grid.row_height + gap
   }

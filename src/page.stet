@@ -29,7 +29,8 @@ pub fn text(x: Int, y: Int, words: Str, style: Style = Style {}) -> Html {
 }
 
 pub fn paragraph(y: Int, lines: [Text]) -> Html {
-  Html.join(List.filled_by(lines.size, at => text(margin, y + 22 * at, lines[at])))
+  style = Style { size: 15 }
+  Html.join(List.filled_by(lines.size, at => text(margin, y + 22 * at, lines[at], style)))
 }
 
 pub fn box(x: Int, y: Int, across: Int, down: Int, fill: Str, stroke: Str = "none") -> Html {
@@ -48,8 +49,9 @@ pub fn tag(x: Int, y: Int, sibling: Sibling, words: Str) -> Html {
 }
 
 // Heads a column of values that are all by this sibling's points.
-pub fn judge_heading(x: Int, y: Int, sibling: Sibling) -> Html {
-  style = Style { size: 15, color: sibling.sticker.ink, anchor: :middle, is_bold: true }
+pub fn judge_heading(x: Int, y: Int, column_width: Int, sibling: Sibling) -> Html {
+  size = min(column_width / 8, 15)  // In a wide font, the longest heading is nearly 8 ems across.
+  style = Style { size, color: sibling.sticker.ink, anchor: :middle, is_bold: true }
   text(x, y, "{sibling.name}’s points", style)
 }
 

@@ -137,11 +137,11 @@ fn working_room(top: Int, bottom: Int) -> Html {
 // An empty table of piles by siblings, laid out like the key's.
 fn checking_grid(siblings: [Sibling], top: Int) -> Html {
   advice = "Check your answer: add up each pile by each sibling’s points. Nothing may beat the shaded box in its column."
-  var parts: List<Html> = [page.text(margin, top - 10, advice, Style { size: 15 })]
+  var parts: List<Html> = [page.text(margin, top - 10, advice, Style { size: 13 })]
   step = (inner_width - grid_label_width) / siblings.size
   for at, sibling in siblings {
     x = margin + grid_label_width + at * step
-    parts.push(page.judge_heading(x + step / 2, top + 22, sibling))
+    parts.push(page.judge_heading(x + step / 2, top + 22, step, sibling))
     parts.push(
       page.tag(margin, top + (at + 1) * grid_row_height + 15, sibling, "{sibling.name}’s pile")
     )
