@@ -15,8 +15,9 @@ pub data Values { points: List<List<Points>> }
 pub fn Values.siblings(self) -> Size { @points.size }
 pub fn Values.objects(self) -> Size { @points[0].size }
 
+// This has its own 100, so that a slip in `budget` can't change what's proved.
 pub spec fn spends_budget(values: Values) -> Bool {
-  every points in values.points { points.sum() == budget }
+  every points in values.points { points.sum() == 100 }
 }
 
 // What `owner`'s pile is worth by one sibling's points. If there are fewer owners than objects, the
