@@ -6,6 +6,9 @@
   object to a sibling who values it strictly less than another does.
 - **How many are "a few siblings" and "a houseful"?** We take 2 to 5 siblings and up to 12 objects,
   which fit on one page.
+- **Must an old sheet's footer still make its key in later versions?** We assume so. A seed's puzzle
+  depends on the tuner, the names and the objects, and the footer and the file names have no version.
+  So don't change those three without adding one, or a teacher could get another puzzle's key.
 
 ## Rules that must always hold
 1. The answer gives every object, whole, to exactly one sibling.
@@ -29,4 +32,3 @@
 - The key stars each object that somebody values more than its owner does.
 - The key is saved before the sheet. Making a puzzle again replaces its own two files, and no others.
 - The names are only printed once both pages are saved, so a run that fails prints neither.
-- A seed's puzzle depends on the tuner, the names and the objects, so changing those changes it.

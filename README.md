@@ -69,7 +69,8 @@ ends up on the disk. Nor do they show that a run finishes, or that it can't pani
   way, and compares the hint and the key.
 - That the tuner finds a puzzle at every size. It keeps trying until it does.
 - That nothing is worth under 2 points, and that no two siblings nearly agree.
-- That a seed makes the same pages again.
+- That a seed makes the same pages again, and that seed 1 still makes the puzzles that earlier
+  versions did, up to ten objects.
 - That a crash or a failing disk never leaves a page partly saved, or a sheet without its key.
 
 That each picture looks like its title was only checked by eye.

@@ -2,6 +2,7 @@
 import system
 import server/scenarios { CommandResult, read_file, run_command, start_command, write_file }
 import ./model
+import ./samples
 
 fn with_tool(scene: fn()) {
   scenarios.run(main, autostart: false, files: [("taken", "")], scene)
@@ -97,6 +98,30 @@ test "a fresh puzzle can be made again from the number in its footer" with scena
     expect run_command("b --seed {seed}").exit_code == 0
     expect saved("b/puzzle-3x7-{seed}-sheet.svg") == saved(path)
     expect saved("b/puzzle-3x7-{seed}-key.svg") == saved("a/puzzle-3x7-{seed}-key.svg")
+  })
+}
+
+test "without a seed, it makes other puzzles each time" with scenarios {
+  with_tool(() => {
+    expect Set.of(List.filled_by(3, _ => run_command("out").stdout)).size == 3
+  })
+}
+
+// A teacher who has lost a key makes it again from the sheet's footer. If this fails, they'd get
+// the key to another puzzle, under the same footer and file name. See NOTES.md.
+test "a seed makes the puzzle that earlier versions printed for it" with scenarios {
+  with_tool(() => {
+    for values in samples.all().filter(values => values.objects() <= 10) {
+      (siblings, objects) = (values.siblings(), values.objects())
+      expect run_command("out --seed 1 --siblings {siblings} --objects {objects}").exit_code == 0
+      expect read_sheet(saved("out/puzzle-{siblings}x{objects}-1-sheet.svg")).points
+        == values.points.map(row => row.map(value => Int(value)))
+    }
+
+    usual = read_sheet(saved("out/puzzle-3x7-1-sheet.svg"))
+    expect usual.names == ["Ari", "Ben", "Cleo"]
+    expect usual.titles
+      == ["Tall clock", "Painting", "Sofa", "Guitar", "Camera", "Lamp", "Teddy bear"]
   })
 }
 

@@ -6,7 +6,7 @@ import ./puzzle { Puzzle }
 import ./things { Thing }
 import ./tuner { Family }
 
-// Each paragraph is a puzzle, with a line of points for each sibling.
+// Each paragraph is the puzzle that seed 1 makes, with a line of points for each sibling.
 const file: [u8] = embed "samples.txt"
 
 fn read_points(line: Str) -> List<Points> {
