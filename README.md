@@ -72,5 +72,6 @@ ends up on the disk. Nor do they show that a run finishes, or that it can't pani
 - That a seed makes the same pages again, and that seed 1 still makes the puzzles that earlier
   versions did, up to ten objects.
 - That a crash or a failing disk never leaves a page partly saved, or a sheet without its key.
+- That two runs can save in one folder at the same time.
 
 That each picture looks like its title was only checked by eye.

@@ -1,6 +1,8 @@
 // These tests run the real main on a simulated machine, and read its pages as a pupil would.
 import system
-import server/scenarios { CommandResult, read_file, run_command, start_command, write_file }
+import server/scenarios {
+  CommandResult, check_concurrent, read_file, run_command, start_command, write_file,
+}
 import ./model
 import ./samples
 
@@ -195,6 +197,13 @@ test "it prints the pages' real names, even if the folder's isn't UTF-8" with sc
     expect tool.wait_for_exit(10s) == 0
     expect tool.stdout_bytes()
       == concat([folder, "/puzzle-3x7-1-key.svg\n", folder, "/puzzle-3x7-1-sheet.svg\n"])
+  })
+}
+
+test "two runs can share a new folder, for the same puzzle or different ones" with scenarios {
+  seed = each(1, 2)
+  with_tool(() => {
+    check_concurrent("out --objects 5 --seed 1", "out --objects 5 --seed {seed}")
   })
 }
 
