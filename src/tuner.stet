@@ -38,9 +38,9 @@ pub fn invent(family: Family, objects: Size, edit rng: Rng) -> Puzzle {
   loop {
     values = tuned(draft(family.siblings, objects, edit rng), edit rng) else continue
     return Puzzle.of(values) catch rejection {
-      // Only a bug can cause this, and trying again would hide it or never end.
-      if rejection is :wrong_total { panic("the tuner gained or lost points") }
-      continue
+      // Only a bug can cause the other rejections, and trying again would hide it or never end.
+      if rejection is :too_obvious { continue }
+      panic("tuned values should add up and have one solution, but got {rejection}")
     }
   }
 }
