@@ -31,4 +31,5 @@
   rounded up.
 - The key stars each object that somebody values more than its owner does.
 - The key is saved before the sheet. Making a puzzle again replaces its own two files, and no others.
-- The names are only printed once both pages are saved, so a run that fails prints neither.
+- The names are only printed once both pages are saved, so a run that can't save prints neither.
+- A run that's killed as it saves may leave a hidden file ending in `.saving~`, which can be deleted.

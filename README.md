@@ -51,10 +51,12 @@ These are proved of the pages:
   puzzle with the same names, objects and footer.
 - Drawing a sheet never runs the search for the answer.
 - The functions that work out the hint, add up the key's totals and choose its stars are right.
-- Nothing goes to standard output before a page is saved, so a closed pipe can't cost a page.
 
-The proofs stop at those numbers. They say nothing about the SVG that shows them, or about what
-ends up on the disk. Nor do they show that a run finishes, or that it can't panic.
+It's also proved that no page is saved after anything has gone to standard output, so a closed pipe
+can't cost a page.
+
+The proofs say nothing about the SVG that shows the numbers, or about what ends up on the disk. Nor
+do they show that a run finishes, or that it can't panic.
 
 ## What's only tested
 
@@ -64,7 +66,8 @@ ends up on the disk. Nor do they show that a run finishes, or that it can't pani
 - That everything fits on the paper, and nothing overlaps. Words are measured as Helvetica or Arial
   would set them, and also in DejaVu Sans, the wider font that Linux usually falls back to.
 - That each page prints at full size on one piece of A4. A script prints them with Chromium, if it's
-  installed. No other browser has been tried.
+  installed. It checks the paper, and the page tests check that no margin is asked for. No other
+  browser has been tried.
 - That the saved pages agree. A script reads the numbers off a sheet of every size, solves it another
   way, and compares the hint and the key.
 - That the tuner finds a puzzle at every size. It keeps trying until it does.

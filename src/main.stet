@@ -21,6 +21,9 @@ claim before io.save(_, _) {
   Console.print never called and Stdout.write never called and Stdout.write_unbuffered never called
 }
 
+// No page is written in another way, which that rule wouldn't see.
+claim never uses files except [io.save, io.make_folders]
+
 // Invents a sharing puzzle with just one envy-free division, and saves its sheet and its key as SVG
 // files in FOLDER.
 data Options {
