@@ -1,27 +1,31 @@
 # Notes
 
 ## Open questions about the spec
-- **What if two siblings tie for valuing an object most?** The spec doesn't say who would get it. A
-  puzzle is rejected if *any* way of breaking the ties would solve it. So every answer gives some
-  object to a sibling who values it strictly less than another does.
-- **How many are "a few siblings" and "a houseful"?** We take 2 to 5 siblings and up to 12 objects,
-  which fit on one page.
-- **Must an old sheet's footer still make its key in later versions?** We assume so. A seed's puzzle
-  depends on the tuner, the names and the objects, and the footer and the file names have no version.
-  So don't change those three without adding one, or a teacher could get another puzzle's key.
+- **What's a "character" in a pupil's name?** We count what a reader sees, so é is one, even if the
+  file stores its accent separately.
+- **May a name hold a control character?** It couldn't appear as written, and most would stop the
+  marking list from opening. So we refuse the line, as we do for U+FFFE and U+FFFF. A tab is allowed.
 
 ## Rules that must always hold
 1. The answer gives every object, whole, to exactly one sibling.
 2. In the answer, everybody likes their own pile at least as much as anyone else's.
 3. No other division is free of envy, so a pupil who finds one has found the key's.
-4. Giving each object to whoever values it most never solves the puzzle.
+4. Giving each object to whoever values it most never solves the puzzle, however ties are broken.
 5. The sheet shows the very values that were checked, all whole numbers, and doesn't give the answer
    away.
 6. The key shows the answer to that same sheet, and every pile as each sibling would value it.
 7. Each sibling's points add up to 100, as the sheet says.
 8. The sheet's hint is true: in the answer, everybody has at least that many of their own points.
-9. On both pages, each name, color, picture and number stands with the sibling or the object that it
-   belongs to. Everything fits on the paper, and nothing overlaps.
+9. On every page, each name, color, picture and number stands with the sibling, the object or the
+   pupil that it belongs to. Everything fits on the paper, and nothing overlaps.
+10. A footer is enough to make its puzzle again, in later versions too. A seed's puzzle depends on
+    the tuner, the names and the objects, so don't change those three.
+11. The second hint is true: exactly that many objects go to a sibling who values them less than
+    somebody else does. That number is the puzzle's level, and its key has as many stars.
+12. Copying never works: no two pupils in a class set have the same pattern of stickers.
+13. A pupil's sheet, key and marking row show the same puzzle.
+14. A class's sheets are never left beside keys or marks that aren't theirs, even if the list has
+    changed and a run fails part way.
 
 ## Other rules
 - Every object is worth at least 2 points to everybody.
@@ -31,5 +35,13 @@
   rounded up.
 - The key stars each object that somebody values more than its owner does.
 - The key is saved before the sheet. Making a puzzle again replaces its own two files, and no others.
-- The names are only printed once both pages are saved, so a run that can't save prints neither.
+  They have the same names with or without `--level`, so the last run decides on the second hint.
+- Nothing is printed until every file is saved, so a run that can't save prints no names.
 - A run that's killed as it saves may leave a hidden file ending in `.saving~`, which can be deleted.
+- A class's files are named after its list, without the list's folder or its last extension.
+- In a list, only 0 to 9 are digits, so `Ann, -1` is all name, and `Ann, 02` is at level 2. Tabs and
+  no-break spaces count as spaces.
+- A class's old sheets are removed before its marks and keys are saved, and the new sheets are saved
+  last. So a run that fails may leave no sheets, and new marks beside old keys.
+- Runs that save class sets in one folder take turns.
+- A name that's too wide for its place is set smaller, and then narrower. It's never cut short.
