@@ -18,7 +18,7 @@ fn Grid.column_middle(self, judge: Int) -> Int {
   margin + label_width + judge * @column_width + @column_width / 2
 }
 
-pub fn draw(house: Household, solved: Puzzle, footer: Str) -> Text {
+pub fn draw(house: Household, solved: Puzzle, footer: Str) -> Html {
   require house.siblings.size == solved.values.siblings()
   require house.things.size == solved.values.objects()
 

@@ -4,13 +4,13 @@ import ./paper { Mark, color_name }
 import ./samples { sticker_colors }
 
 fn marks_for(house: Household, solved: Puzzle) -> List<Mark> {
-  paper.read(draw(house, solved, "The footer"))
+  paper.read(draw(house, solved, "The footer").xml())
 }
 
 test "at every size and in each font, the key fits its page and nothing overlaps" (seed: u64) {
   for values in samples.all() {
     house = samples.household_for(values, seed)
-    paper.expect_legible(draw(house, Puzzle.of(values), samples.longest_footer))
+    paper.expect_legible(draw(house, Puzzle.of(values), samples.longest_footer).xml())
   }
 }
 

@@ -1,10 +1,9 @@
 // envy FOLDER [--siblings N] [--objects N] [--seed N]
 import cli
 import io
-import random
 import system { Stdout }
-import ./household
 import ./key
+import ./recipe { Recipe }
 import ./sheet
 import ./tuner { Family }
 
@@ -36,9 +35,6 @@ data Options {
 
 Options is cli.Cli { folder as "FOLDER" }
 
-// Everything that decides which puzzle is made.
-data Recipe { family: Family, objects: Size, seed: u64 } where family.can_share(objects)
-
 // A fresh seed is short enough to copy from a printed page.
 const fresh_seeds = 1_000_000
 
@@ -58,22 +54,15 @@ fn read_recipe(options: Options) -> Recipe {
 }
 
 fn save_puzzle(recipe: Recipe, folder: Path) {
-  Recipe { family, objects, seed } = recipe
   io.make_folders(folder)
 
-  var rng = random.new(seed)
-  house = household.invent(family.siblings, objects, edit rng)
-  puzzle = tuner.invent(family, objects, edit rng)
-  footer = "Puzzle {seed} for {family.siblings} siblings and {objects} objects"
-
-  // The whole recipe is in the name, so that one puzzle's page never replaces another's.
-  name = "puzzle-{family.siblings}x{objects}-{seed}"
-  key_path: Path = "{folder}/{name}-key.svg"
-  sheet_path: Path = "{folder}/{name}-sheet.svg"
+  made = recipe.make()
+  key_path: Path = "{folder}/puzzle-{recipe.file_tag()}-key.svg"
+  sheet_path: Path = "{folder}/puzzle-{recipe.file_tag()}-sheet.svg"
 
   // The key goes first, so that a failure can't leave a sheet that has no key.
-  io.save(key_path, key.draw(house, puzzle, footer))
-  io.save(sheet_path, sheet.draw(house, puzzle.values, footer))
+  io.save(key_path, key.draw(made.house, made.puzzle, recipe.footer()).xml())
+  io.save(sheet_path, sheet.draw(made.house, made.puzzle.values, recipe.footer()).xml())
   Stdout.write(system.raw_name_bytes("{key_path}\n{sheet_path}\n"))
 }
 

@@ -56,10 +56,10 @@ pub fn judge_heading(x: Int, y: Int, column_width: Int, sibling: Sibling) -> Htm
 }
 
 // `footer` says which puzzle this is, so that a sheet can be matched with its key.
-pub fn document(title: Str, footer: Str, body: [Html]) -> Text {
+pub fn document(title: Str, footer: Str, body: [Html]) -> Html {
   heading = text(margin, 72, title, Style { size: 32, is_bold: true })
   small_print = text(margin, height - 34, footer, Style { size: 12, color: faint_ink })
-  svg: Html = """
+  """
     <svg xmlns="http://www.w3.org/2000/svg" width="210mm" height="297mm" viewBox="0 0 {width} {height}" font-family="Helvetica, Arial, sans-serif">
     <title>{title}</title>
     {print_style}
@@ -67,6 +67,4 @@ pub fn document(title: Str, footer: Str, body: [Html]) -> Text {
     {heading}{Html.join(body)}{small_print}</svg>
 
     """
-
-  svg.xml()
 }

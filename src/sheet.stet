@@ -19,7 +19,7 @@ const grid_label_width = 150
 
 data Card { x: Int, y: Int, width: Int, height: Int }
 
-pub fn draw(house: Household, values: Values, footer: Str) -> Text {
+pub fn draw(house: Household, values: Values, footer: Str) -> Html {
   require house.siblings.size == values.siblings(), house.things.size == values.objects()
   proved require spends_budget(values)
   claim never uses solver.envy_free_divisions

@@ -3,18 +3,20 @@ import ./paper { Area, Mark, color_name }
 import ./samples { sticker_colors }
 
 fn marks_for(house: Household, values: Values) -> List<Mark> {
-  paper.read(draw(house, values, "The footer"))
+  paper.read(draw(house, values, "The footer").xml())
 }
 
 test "at every size and in each font, the sheet fits its page and nothing overlaps" (seed: u64) {
   for values in samples.all() {
-    paper.expect_legible(draw(samples.household_for(values, seed), values, samples.longest_footer))
+    paper.expect_legible(
+      draw(samples.household_for(values, seed), values, samples.longest_footer).xml()
+    )
   }
 }
 
 test "no instruction runs off the paper if the browser falls back to DejaVu Sans" {
   values = samples.all()[0]
-  svg = draw(samples.household_for(values, seed: 0), values, "The footer")
+  svg = draw(samples.household_for(values, seed: 0), values, "The footer").xml()
   on_paper = paper.words_in(paper.read(svg, :dejavu))
   expect paper.words_in(paper.read(svg)).filter(words => not on_paper.has(words)) == []
 }
