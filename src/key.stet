@@ -94,7 +94,7 @@ fn object_row(house: Household, solved: Puzzle, object: Int, grid: Grid, top: In
   thing = house.things[object]
   side = grid.row_height - 8
   baseline = top + grid.row_height / 2 + 8
-  mark = if puzzle.is_outbid(solved.values, object, solved.answer[object]) { " *" } else { "" }
+  mark = if solved.is_starred(object) { " *" } else { "" }
   var parts: List<Html> = [
     thing.picture(margin + 12, top + 6, side),
     page.text(margin + side + 24, baseline, "{thing.title}{mark}"),

@@ -35,3 +35,13 @@ pub fn goes_to_keenest(points: [List<Int>], owners: [Int]) -> Bool {
 
   true
 }
+
+// How many objects go to a sibling who values them less than somebody else does.
+pub fn level(points: [List<Int>], owners: [Int]) -> Int {
+  var count = 0
+  for object, owner in owners {
+    if points.map(row => row[object]).max() != points[owner][object] { count += 1 }
+  }
+
+  count
+}

@@ -6,6 +6,7 @@ pub const width = 840
 pub const height = 1188
 pub const margin = 44
 pub const inner_width = width - 2 * margin
+pub const line_height = 22
 
 pub const ink: Str = "#2b2630"
 pub const faint_ink: Str = "#6b6672"
@@ -30,7 +31,7 @@ pub fn text(x: Int, y: Int, words: Str, style: Style = Style {}) -> Html {
 
 pub fn paragraph(y: Int, lines: [Text]) -> Html {
   style = Style { size: 15 }
-  Html.join(List.filled_by(lines.size, at => text(margin, y + 22 * at, lines[at], style)))
+  Html.join(List.filled_by(lines.size, at => text(margin, y + line_height * at, lines[at], style)))
 }
 
 pub fn box(x: Int, y: Int, across: Int, down: Int, fill: Str, stroke: Str = "none") -> Html {

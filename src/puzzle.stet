@@ -76,6 +76,34 @@ pub fn is_outbid(values: Values, object: Int, owner: Int) -> Bool {
   values.points.any(points => points[object] > values.points[owner][object])
 }
 
+// Whether the answer gives this object to a sibling who values it less than somebody else does.
+pub fn Puzzle.is_starred(self, object: Int) -> Bool { is_outbid(@values, object, @answer[object]) }
+
+// How many objects the key stars.
+pub fn Puzzle.level(self) -> Int {
+  claim result == passed_over(@values, @answer, @answer.size)
+
+  var stars = 0
+  for object in 0..@answer.size {
+    if @is_starred(object) { stars += 1 }
+  }
+
+  stars
+}
+
+// What the second hint counts: how many of the first `count` objects go to a sibling who values
+// them less than somebody else does.
+pub spec fn passed_over(values: Values, owners: [Int], count: Int) -> Int {
+  if count <= 0 { return 0 }
+  object = count - 1
+  owner_points = values.points.get(owners.get(object) else -1) else return 0
+  is_passed_over = any points in values.points {
+    (owner_points.get(object) else 0) < (points.get(object) else 0)
+  }
+
+  passed_over(values, owners, object) + if is_passed_over { 1 } else { 0 }
+}
+
 // The points that the first `count` objects earn in all, each by its own owner's values.
 spec fn score(values: Values, owners: [Int], count: Int) -> Int {
   if count <= 0 { return 0 }

@@ -1,4 +1,6 @@
 import ./fairness { Points }
+import ./model
+import ./samples
 
 fn answer_for(take points: List<List<Points>>) -> List<Int> { Puzzle.of(Values { points }).answer }
 
@@ -25,4 +27,13 @@ test "rejects values that giving each object to its keenest sibling would solve"
 test "rejects them however a tie for the keenest would have to be broken" {
   expect answer_for([[60, 25, 15], [45, 25, 30]]) fails :too_obvious
   expect answer_for([[45, 25, 30], [60, 25, 15]]) fails :too_obvious
+}
+
+test "a puzzle's level counts the objects that pass over a keener sibling" {
+  expect Puzzle.of(Values { points: [[60, 30, 10], [45, 25, 30]] }).level() == 1
+  for values in samples.all() {
+    solved = Puzzle.of(values)
+    points = values.points.map(row => row.map(value => Int(value)))
+    expect solved.level() == model.level(points, solved.answer)
+  }
 }

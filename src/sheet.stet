@@ -6,7 +6,7 @@ import ./household { Household, Sibling }
 import ./page { Style, inner_width, margin }
 import ./solver
 
-const cards_top = 254
+const instructions_top = 108
 const gap = 10
 const tallest_card = 250
 const values_height = 48
@@ -19,15 +19,22 @@ const grid_label_width = 150
 
 data Card { x: Int, y: Int, width: Int, height: Int }
 
-pub fn draw(house: Household, values: Values, footer: Str) -> Html {
+// With a `level`, the sheet has a second hint that gives it.
+pub fn draw(house: Household, values: Values, footer: Str, level: Int? = none) -> Html {
   require house.siblings.size == values.siblings(), house.things.size == values.objects()
   proved require spends_budget(values)
   claim never uses solver.envy_free_divisions
 
+  lines = instructions(values, level)
+  legend_middle = instructions_top + page.line_height * lines.size + 10
   grid_top = grid_bottom - grid_row_height * (values.siblings() + 1)
-  var body: List<Html> = [instructions(values), legend(house.siblings)]
+  var body: List<Html> = [
+    name_line(),
+    page.paragraph(instructions_top, lines),
+    legend(house.siblings, legend_middle),
+  ]
   cards_bottom = grid_top - 44
-  cards = lay_out_cards(values.objects(), cards_bottom)
+  cards = lay_out_cards(values.objects(), legend_middle + 26, cards_bottom)
   for object, card in cards { body.push(object_card(house, values, object, card)) }
 
   last_card = cards[cards.size - 1]
@@ -40,45 +47,56 @@ pub fn draw(house: Household, values: Values, footer: Str) -> Html {
   page.document("Divide It Without Envy", footer, body)
 }
 
-fn instructions(values: Values) -> Html {
-  proved require spends_budget(values)
-
-  name_line = page.text(margin + inner_width, 72, "Name: ______________________", Style {
+fn name_line() -> Html {
+  page.text(margin + inner_width, 72, "Name: ______________________", Style {
     color: page.faint_ink,
     anchor: :end,
   })
+}
 
-  story = page.paragraph(108, [
+fn instructions(values: Values, level: Int?) -> List<Text> {
+  proved require spends_budget(values)
+
+  var lines: List<Text> = [
     "These siblings are clearing out the family house. Each has spread {budget} points over the {values.objects()} objects,",
     "to show what each one is worth to them. Give every object to one sibling by putting a sticker on it.",
     "Nobody may envy anybody: by their own points, each sibling’s pile must be worth at least as much",
     "as each other pile. Just one way works, and it isn’t giving each object to whoever values it most.",
     "Hint: everybody will need at least {hint.fair_share(values)} of their own points.",
-  ])
+  ]
 
-  Html.join([name_line, story])
+  if level is some(stars) { lines.push(second_hint(stars)) }
+  lines
 }
 
-fn legend(siblings: [Sibling]) -> Html {
+fn second_hint(level: Int) -> Text {
+  if level == 1 {
+    "Exactly 1 object goes to a sibling who values it less than somebody else does."
+  } else {
+    "Exactly {level} objects go to a sibling who values them less than somebody else does."
+  }
+}
+
+fn legend(siblings: [Sibling], y: Int) -> Html {
   Html.join(List.filled_by(siblings.size, at => {
     sibling = siblings[at]
-    page.tag(margin + at * 152, 228, sibling, "{sibling.name}: {sibling.sticker.name}")
+    page.tag(margin + at * 152, y, sibling, "{sibling.name}: {sibling.sticker.name}")
   }))
 }
 
 // Fills even rows of up to four cards, and centers a short last row.
-fn lay_out_cards(count: Size, bottom: Int) -> List<Card> {
+fn lay_out_cards(count: Size, top: Int, bottom: Int) -> List<Card> {
   rows = max(count.ceil_div(4), 2)
   columns = count.ceil_div(rows)
   across = (inner_width + gap) / columns
-  down = min((bottom - cards_top + gap) / rows, tallest_card + gap)
+  down = min((bottom - top + gap) / rows, tallest_card + gap)
 
   List.filled_by(count, at => {
     row = at / columns
     missing = max((row + 1) * columns - count, 0)
     Card {
       x: margin + at % columns * across + missing * across / 2,
-      y: cards_top + row * down,
+      y: top + row * down,
       width: across - gap,
       height: down - gap,
     }

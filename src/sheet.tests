@@ -2,8 +2,8 @@
 import ./paper { Area, Mark, color_name }
 import ./samples { sticker_colors }
 
-fn marks_for(house: Household, values: Values) -> List<Mark> {
-  paper.read(draw(house, values, "The footer").xml())
+fn marks_for(house: Household, values: Values, level: Int?) -> List<Mark> {
+  paper.read(draw(house, values, "The footer", level).xml())
 }
 
 test "at every size and in each font, the sheet fits its page and nothing overlaps" (seed: u64) {
@@ -21,11 +21,13 @@ test "no instruction runs off the paper if the browser falls back to DejaVu Sans
   expect paper.words_in(paper.read(svg)).filter(words => not on_paper.has(words)) == []
 }
 
-// Tries a sheet of every size, with other names and objects for each.
+// Tries a sheet of every size, with other names and objects for each. The second hint moves all
+// that's below it, so this tries with and without one.
 fn for_each_sheet(check: fn(Household, Values, [Mark])) {
+  level: Int? = each(none, 2)
   for at, values in samples.all() {
     house = samples.household_for(values, seed: u64(at))
-    check(house, values, marks_for(house, values))
+    check(house, values, marks_for(house, values, level))
   }
 }
 
@@ -47,6 +49,28 @@ test "the sheet states the rules and the hint, and ends with its footer" {
 
     expect lines.last() == "The footer"
   })
+}
+
+test "only a sheet with a level has a second hint, which follows the first" {
+  values = samples.all()[0]
+  house = samples.household_for(values, seed: 0)
+  plain = paper.words_in(marks_for(house, values, level: none))
+  expect not plain.any(line => line.contains("Exactly"))
+
+  (level, words) = each(
+    (1, "Exactly 1 object goes to a sibling who values it less than somebody else does."),
+    (2, "Exactly 2 objects go to a sibling who values them less than somebody else does."),
+    (4, "Exactly 4 objects go to a sibling who values them less than somebody else does."),
+  )
+
+  expect paper.words_in(marks_for(house, values, level)) == plain[..7] + [Text(words)] + plain[7..]
+}
+
+test "a sheet with a second hint still fits its page, at every size" (seed: u64) {
+  for values in samples.all() {
+    house = samples.household_for(values, seed)
+    paper.expect_legible(draw(house, values, samples.longest_footer, level: 4).xml())
+  }
 }
 
 test "the legend names each sibling's own color, beside a dot of that color" {
