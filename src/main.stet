@@ -1,17 +1,21 @@
-// envy FOLDER [--siblings N] [--objects N] [--seed N]
+// envy FOLDER [--siblings N] [--objects N] [--seed N] [--level N]
 import cli
 import io
 import system { Stdout }
+import ./candidates { Candidates, Level }
 import ./key
 import ./recipe { Recipe }
 import ./sheet
 import ./tuner { Family }
 
 // A sheet is only drawn from the values of an accepted puzzle, whose key has been drawn with the
-// same names, objects and footer.
-claim before sheet.draw(house, values, footer) {
+// same names, objects and footer. If it has a second hint, that gives the same puzzle's level.
+claim before sheet.draw(house, values, footer, level) {
   any key.draw(keyed_house, solved, keyed_footer) returned _ {
-    keyed_house == house and solved.values == values and keyed_footer == footer
+    keyed_house == house
+      and solved.values == values
+      and keyed_footer == footer
+      and (level is none or level == solved.level())
   }
 }
 
@@ -31,6 +35,8 @@ data Options {
   // how many objects: 3-8 for two siblings, 5-10 for three, 7-12 for four, 10-12 for five
   objects: Int?,
   seed: u64?,  // the number in a puzzle's footer, to make it again
+  // from 1 to 4: find a puzzle whose key stars this many objects (ten objects at most)
+  level: Level?,
 }
 
 Options is cli.Cli { folder as "FOLDER" }
@@ -42,33 +48,63 @@ fn read_recipe(options: Options) -> Recipe {
   family = Family.all.first_where(family => family.siblings == options.siblings)
     else fail cli.invalid("envy", "--siblings must be from 2 to 5")
 
-  objects = options.objects else family.usual_objects
-  if not family.can_share(objects) {
+  is_search = options.level is not none
+  most = if is_search {
+    min(family.most_objects, candidates.most_objects)
+  } else {
+    family.most_objects
+  }
+
+  objects = options.objects else min(family.usual_objects, most)
+  if not family.fewest_objects <= objects <= most {
+    cause: LogLine = if most < family.most_objects { " with --level" } else { "" }
     fail cli.invalid(
       "envy",
-      "--objects must be from {family.fewest_objects} to {family.most_objects} for {family.siblings} siblings",
+      "--objects must be from {family.fewest_objects} to {most} for {family.siblings} siblings{cause}",
     )
   }
 
   Recipe { family, objects, seed: options.seed else u64(Random.below(fresh_seeds)) }
 }
 
-fn save_puzzle(recipe: Recipe, folder: Path) {
+fn save_puzzle(recipe: Recipe, has_second_hint: Bool, folder: Path) {
   io.make_folders(folder)
 
   made = recipe.make()
+  level: Int? = if has_second_hint { made.puzzle.level() } else { none }
   key_path: Path = "{folder}/puzzle-{recipe.file_tag()}-key.svg"
   sheet_path: Path = "{folder}/puzzle-{recipe.file_tag()}-sheet.svg"
 
   // The key goes first, so that a failure can't leave a sheet that has no key.
   io.save(key_path, key.draw(made.house, made.puzzle, recipe.footer()).xml())
-  io.save(sheet_path, sheet.draw(made.house, made.puzzle.values, recipe.footer()).xml())
+  io.save(sheet_path, sheet.draw(made.house, made.puzzle.values, recipe.footer(), level).xml())
   Stdout.write(system.raw_name_bytes("{key_path}\n{sheet_path}\n"))
+}
+
+fn run(options: Options) {
+  start = read_recipe(options)
+  folder = options.folder.path()
+  if options.level is some(level) {
+    var search = Candidates.new(start)
+    found = search.first(level, taken: []) else fail cli.invalid(
+      "envy",
+      "found no level {level} puzzle; try more objects, or another seed",
+    )
+
+    save_puzzle(found.recipe, has_second_hint: true, folder)
+  } else {
+    save_puzzle(start, has_second_hint: false, folder)
+  }
 }
 
 fn main() -> u8 {
   options = cli.read<Options>("envy") catch e { return cli.report(e) }
-  recipe = read_recipe(options) catch e { return cli.report(e) }
-  save_puzzle(recipe, options.folder.path()) catch e { return io.report(1, "envy: {e}") }
+  run(options) catch e {
+    return match e {
+      cli.Error(refusal) => cli.report(refusal)
+      io.Error(failure) => io.report(1, "envy: {failure}")
+    }
+  }
+
   0
 }

@@ -1,0 +1,39 @@
+// Searches a run of seeds for a puzzle of a given level.
+import ./recipe { Exercise, Recipe }
+
+// How many objects a puzzle's key stars.
+pub type Level = Int where 1 <= it <= 4, "must be from 1 to 4"
+
+// With more objects than this, making so many puzzles would take hours.
+pub const most_objects = 10
+
+const most_seeds = 2000
+
+// The puzzles of the seeds from `start` up. Each is made once, and only when a search reaches it.
+pub type Candidates { pub readonly start: Recipe, made: List<Exercise> }
+
+pub fn Candidates.new(start: Recipe) -> Candidates { Candidates { start, made: [] } }
+
+// Returns the first candidate of this level whose answer isn't one of the `taken` patterns.
+pub fn Candidates.first(edit self, level: Level, taken: [List<Int>]) -> Exercise? {
+  claim if result is some(found) { suits(found, level, taken) }
+
+  for at in 0..seed_count(@start.seed) {
+    if at == @made.size { @made.push(candidate(@start, at)) }
+    puzzle = @made[at].puzzle
+    if puzzle.level() == level and not taken.has(puzzle.answer) { return @made[at] }
+  }
+
+  none
+}
+
+pub spec fn suits(exercise: Exercise, level: Int, taken: [List<Int>]) -> Bool {
+  exercise.puzzle.level() == level and not taken.has(exercise.puzzle.answer)
+}
+
+// The seeds stop at the largest one, and don't wrap around.
+fn seed_count(first_seed: u64) -> Int { Int(min(u64.max_value() - first_seed, most_seeds - 1)) + 1 }
+
+fn candidate(start: Recipe, at: Int) -> Exercise {
+  Recipe { ..start, seed: start.seed + u64(at) }.make()
+}
