@@ -3,8 +3,8 @@
 ## Open questions about the spec
 - **What's a "character" in a pupil's name?** We count what a reader sees, so é is one, even if the
   file stores its accent separately.
-- **May a name hold a control character?** It couldn't appear as written, and most would stop the
-  marking list from opening. So we refuse the line, as we do for U+FFFE and U+FFFF. A tab is allowed.
+- **How should a control character in a name appear?** An SVG file can't hold most of them, and the
+  ticket doesn't rule them out. So the name is accepted, and its pages show U+FFFD in their place.
 
 ## Rules that must always hold
 1. The answer gives every object, whole, to exactly one sibling.
