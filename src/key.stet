@@ -18,7 +18,7 @@ fn Grid.column_middle(self, judge: Int) -> Int {
   margin + label_width + judge * @column_width + @column_width / 2
 }
 
-pub fn draw(house: Household, solved: Puzzle, footer: Str) -> Html {
+pub fn draw(house: Household, solved: Puzzle, footer: Str, pupil: Str? = none) -> Html {
   require house.siblings.size == solved.values.siblings()
   require house.things.size == solved.values.objects()
 
@@ -35,6 +35,10 @@ pub fn draw(house: Household, solved: Puzzle, footer: Str) -> Html {
       "sibling’s eyes: the boxed total is their own pile, and no other total in that column beats it.",
     ]),
   ]
+
+  if pupil is some(name) {
+    body.push(page.fitted_text(margin, 162, "Name: {name}", inner_width))
+  }
 
   var top = table_top
   for at, sibling in house.siblings {

@@ -109,3 +109,16 @@ test "the key explains its boxes and stars, and ends with its footer" {
     ]
   })
 }
+
+test "a pupil's key has their name above the table, as written, and it fits" {
+  name = each(samples.awkward_names)
+  for values in samples.all() {
+    house = samples.household_for(values, seed: 0)
+    solved = Puzzle.of(values)
+    svg = draw(house, solved, "The footer", pupil: name).xml()
+    paper.expect_legible(svg)
+
+    plain = paper.words_in(marks_for(house, solved))
+    expect paper.words_in(paper.read(svg)) == plain[..3] + ["Name: {name}"] + plain[3..]
+  }
+}

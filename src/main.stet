@@ -9,12 +9,13 @@ import ./sheet
 import ./tuner { Family }
 
 // A sheet is only drawn from the values of an accepted puzzle, whose key has been drawn with the
-// same names, objects and footer. If it has a second hint, that gives the same puzzle's level.
-claim before sheet.draw(house, values, footer, level) {
-  any key.draw(keyed_house, solved, keyed_footer) returned _ {
+// same names, objects, footer and pupil. If it has a second hint, that gives the puzzle's level.
+claim before sheet.draw(house, values, footer, level, pupil) {
+  any key.draw(keyed_house, solved, keyed_footer, keyed_pupil) returned _ {
     keyed_house == house
       and solved.values == values
       and keyed_footer == footer
+      and keyed_pupil == pupil
       and (level is none or level == solved.level())
   }
 }

@@ -1,5 +1,6 @@
 // What the sheet and the key share: an A4 page, measured in quarters of a millimeter.
 import markup
+import unicode
 import ./household { Sibling }
 
 pub const width = 840
@@ -27,6 +28,40 @@ pub fn text(x: Int, y: Int, words: Str, style: Style = Style {}) -> Html {
     <text x="{x}" y="{y}" font-size="{style.size}" font-weight="{weight}" fill="{style.color}" text-anchor="{style.anchor}">{words}</text>
 
     """
+}
+
+// Sets words that may be in any script, such as a pupil's name, no more than `room` across. Their
+// real width depends on the reader's fonts, so the browser is told what width to give them.
+pub fn fitted_text(x: Int, y: Int, words: Str, room: Int, style: Style = Style {}) -> Html {
+  require not words.is_empty()
+
+  natural = unicode.graphemes(words).map(letter => likely_width(letter)).sum()
+  size = (room * 1000 / natural).clamp(style.size * 3 / 4, style.size)
+  length = min((natural * size).ceil_div(1000), room)
+  weight = if style.is_bold { 700 } else { 400 }
+  """
+    <text x="{x}" y="{y}" font-size="{size}" font-weight="{weight}" fill="{style.color}" text-anchor="{style.anchor}" textLength="{length}" lengthAdjust="spacingAndGlyphs" xml:space="preserve">{words}</text>
+
+    """
+}
+
+// Roughly how wide Helvetica sets a letter, in thousandths of the font's size. A poor guess only
+// stretches or squeezes it.
+fn likely_width(letter: Str) -> Int {
+  unaccented = unicode.nfd(letter).char_list()[0]
+  match unaccented {
+    'i' | 'j' | 'l' | '\'' | '’' => 220
+    ' ' | '.' | ',' | ':' | 'f' | 't' | 'I' => 280
+    'r' | '-' | '(' | ')' => 330
+    'w' => 720
+    'm' | 'M' => 830
+    'W' => 940
+    else => if unicode.is_upper(unaccented) {
+      690
+    } else {
+      540 * max(unicode.display_width(letter), 1)
+    }
+  }
 }
 
 pub fn paragraph(y: Int, lines: [Text]) -> Html {

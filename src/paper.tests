@@ -55,7 +55,8 @@ pub fn read(svg: Str, font: Font = :helvetica) -> List<Mark> {
       "rect" => marks.push(tag.mark(:box, tag.rectangle()))
       "circle" => marks.push(tag.mark(:circle, tag.square_around_circle()))
       "text" => {
-        (words, after_words) = cut_at(after, "</text>")
+        (source, after_words) = cut_at(after, "</text>")
+        words = tag.shown(source)
         marks.push(tag.mark(:words, tag.area_of(words, font), words))
         rest = after_words
       }
@@ -85,8 +86,9 @@ fn print_settings(head: Str) -> Map<Text, Text> {
 data Tag { name: Text, attributes: Map<Text, Text> }
 
 const known_attributes: Str = """
-  class cx cy fill font-family font-size font-weight height r rx stroke stroke-dasharray
-  stroke-linecap stroke-linejoin stroke-width text-anchor viewBox width x xmlns y
+  class cx cy fill font-family font-size font-weight height lengthAdjust r rx stroke
+  stroke-dasharray stroke-linecap stroke-linejoin stroke-width text-anchor textLength viewBox width
+  x xml:space xmlns y
   """
 
 fn cut_at(source: Str, end: Str) -> (Str, Str) {
@@ -125,12 +127,44 @@ fn Tag.square_around_circle(self) -> Area {
   Area { left: x - radius, top: y - radius, right: x + radius, bottom: y + radius }
 }
 
-fn Tag.area_of(self, words: Str, font: Font) -> Area {
-  size = @number("font-size")
-  widths = widths_in(font, is_bold: @number("font-weight") >= 700)
+const escapes: List<(Text, Text)> = [
+  ("&lt;", "<"),
+  ("&gt;", ">"),
+  ("&quot;", "\""),
+  ("&#39;", "'"),
+  ("&amp;", "&"),
+]
+
+// The words that a browser shows for a text element's source.
+fn Tag.shown(self, source: Str) -> Text {
+  expect not source.contains("<")
+  var words = if @get("xml:space") == "preserve" {
+    Text(source)
+  } else {
+    source.words().list().join(" ")
+  }
+
+  for (escape, meaning) in escapes { words = words.replace(escape, meaning) }
+  words
+}
+
+// How wide ASCII words are when they're neither stretched nor squeezed.
+pub fn natural_width(words: Str, size: Int, font: Font, is_bold: Bool) -> Int {
+  widths = widths_in(font, is_bold)
 
   // A curly apostrophe is no wider than a comma.
-  width = (words.replace("’", ",").bytes.sum(byte => widths[Int(byte) - 32]) * size).ceil_div(1000)
+  (words.replace("’", ",").bytes.sum(byte => widths[Int(byte) - 32]) * size).ceil_div(1000)
+}
+
+fn Tag.area_of(self, words: Str, font: Font) -> Area {
+  size = @number("font-size")
+  width = if @attributes.has("textLength") {
+    expect @get("lengthAdjust") == "spacingAndGlyphs"  // Otherwise letters could overlap.
+    @number("textLength")
+  } else {
+    natural_width(words, size, font, is_bold: @number("font-weight") >= 700)
+  }
+
   left = @number("x") - match @get("text-anchor")[..] {
     "start" => 0
     "middle" => width / 2

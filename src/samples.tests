@@ -24,6 +24,16 @@ pub const sticker_colors: List<Text> = ["red", "blue", "green", "yellow", "purpl
 
 pub const longest_footer: Str = "Puzzle 18446744073709551615 for 5 siblings and 12 objects"
 
+// Pupils' names that are hard to show: the narrowest, the widest, and some that look like markup.
+pub const awkward_names: List<Text> = [
+  "I",
+  "W".repeat(30),
+  "e\u{301}".repeat(30),
+  "李".repeat(30),
+  "Zoë O'Neil <Z&Z>",
+  `</text>"&amp;"  </svg>`,
+]
+
 pub fn household_for(values: Values, seed: u64) -> Household {
   var rng = random.new(seed)
   household.invent(values.siblings(), values.objects(), edit rng)

@@ -6,6 +6,7 @@ import ./household { Household, Sibling }
 import ./page { Style, inner_width, margin }
 import ./solver
 
+const name_room = 320  // The title takes the rest of its line.
 const instructions_top = 108
 const gap = 10
 const tallest_card = 250
@@ -20,7 +21,13 @@ const grid_label_width = 150
 data Card { x: Int, y: Int, width: Int, height: Int }
 
 // With a `level`, the sheet has a second hint that gives it.
-pub fn draw(house: Household, values: Values, footer: Str, level: Int? = none) -> Html {
+pub fn draw(
+  house: Household,
+  values: Values,
+  footer: Str,
+  level: Int? = none,
+  pupil: Str? = none,
+) -> Html {
   require house.siblings.size == values.siblings(), house.things.size == values.objects()
   proved require spends_budget(values)
   claim never uses solver.envy_free_divisions
@@ -29,7 +36,7 @@ pub fn draw(house: Household, values: Values, footer: Str, level: Int? = none) -
   legend_middle = instructions_top + page.line_height * lines.size + 10
   grid_top = grid_bottom - grid_row_height * (values.siblings() + 1)
   var body: List<Html> = [
-    name_line(),
+    name_line(pupil),
     page.paragraph(instructions_top, lines),
     legend(house.siblings, legend_middle),
   ]
@@ -47,7 +54,13 @@ pub fn draw(house: Household, values: Values, footer: Str, level: Int? = none) -
   page.document("Divide It Without Envy", footer, body)
 }
 
-fn name_line() -> Html {
+fn name_line(pupil: Str?) -> Html {
+  if pupil is some(name) {
+    return page.fitted_text(margin + inner_width, 72, "Name: {name}", name_room, Style {
+      anchor: :end,
+    })
+  }
+
   page.text(margin + inner_width, 72, "Name: ______________________", Style {
     color: page.faint_ink,
     anchor: :end,

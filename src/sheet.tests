@@ -139,3 +139,24 @@ test "the checking grid is empty, and shades each sibling's own pile by their ow
     }
   })
 }
+
+test "a pupil's name takes the place of the blank line, as written, and fits" {
+  values = samples.all()[0]
+  house = samples.household_for(values, seed: 0)
+  name = each(samples.awkward_names)
+  svg = draw(house, values, "The footer", level: 2, pupil: name).xml()
+  paper.expect_legible(svg)
+
+  var expected = paper.words_in(marks_for(house, values, level: 2))
+  expected[1] = "Name: {name}"
+  expect paper.words_in(paper.read(svg)) == expected
+}
+
+test "an ordinary name is hardly stretched or squeezed" {
+  values = samples.all()[0]
+  name = each("Ann", "Lili", "Okafor, Jo", "Mary-Jane O'Sullivan", "WILLIAM", "Mohammed")
+  svg = draw(samples.household_for(values, seed: 0), values, "The footer", pupil: name).xml()
+  area = paper.labeled(paper.read(svg), "Name: {name}").area
+  natural = paper.natural_width("Name: {name}", 16, :helvetica, is_bold: false)
+  expect (area.right - area.left - natural).abs() * 20 <= natural
+}
