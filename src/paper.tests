@@ -303,13 +303,18 @@ pub fn expect_legible(svg: Str) {
 fn expect_marks_legible(marks: [Mark]) {
   for at, mark in marks {
     expect printable.contains(mark.area)
-    expect min(mark.area.right - mark.area.left, mark.area.bottom - mark.area.top)
-      >= if mark.kind is :words { 6 } else { 20 }
+
+    // A letter by itself may be as thin as an I, and may be written on a colored dot.
+    is_letter = mark.kind is :words and mark.content.size == 1 and mark.content[0].is_letter()
+    least = if mark.kind is :words { 6 } else { 20 }
+    expect mark.area.bottom - mark.area.top >= least
+    expect is_letter or mark.area.right - mark.area.left >= least
 
     var background: Str = "#fff"
     for earlier in marks[..at] {
       if not earlier.area.overlaps(mark.area) { continue }
-      expect earlier.kind == :box and earlier.area.contains(mark.area)
+      is_on_dot = is_letter and earlier.kind == :circle and earlier.fill != "none"
+      expect (earlier.kind == :box or is_on_dot) and earlier.area.contains(mark.area)
       if earlier.fill != "none" { background = earlier.fill }
     }
 
