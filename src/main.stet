@@ -1,8 +1,11 @@
-// envy FOLDER [--siblings N] [--objects N] [--seed N] [--level N]
+// envy FOLDER [--siblings N] [--objects N] [--seed N] [--level N] [--class FILE]
 import cli
 import io
 import system { Stdout }
 import ./candidates { Candidates, Level }
+import ./class_files
+import ./class_list { Pupil }
+import ./class_set
 import ./key
 import ./recipe { Recipe }
 import ./sheet
@@ -26,10 +29,10 @@ claim before io.save(_, _) {
 }
 
 // No page is written in another way, which that rule wouldn't see.
-claim never uses files except [io.save, io.make_folders]
+claim never uses files except [io.save, io.make_folders, io.read, io.lock, io.remove]
 
 // Invents a sharing puzzle with just one envy-free division, and saves its sheet and its key as SVG
-// files in FOLDER.
+// files in FOLDER. With --class, it saves a whole class's sheets, keys and marking list.
 data Options {
   folder: cli.File,
   siblings: Int = 3,  // how many siblings, from 2 to 5
@@ -38,6 +41,8 @@ data Options {
   seed: u64?,  // the number in a puzzle's footer, to make it again
   // from 1 to 4: find a puzzle whose key stars this many objects (ten objects at most)
   level: Level?,
+  // a list of up to 40 pupils, with a line such as "Ann" or "Ann, 2" for each (ten objects at most)
+  class: cli.File?,
 }
 
 Options is cli.Cli { folder as "FOLDER" }
@@ -49,7 +54,7 @@ fn read_recipe(options: Options) -> Recipe {
   family = Family.all.first_where(family => family.siblings == options.siblings)
     else fail cli.invalid("envy", "--siblings must be from 2 to 5")
 
-  is_search = options.level is not none
+  is_search = options.level is not none or options.class is not none
   most = if is_search {
     min(family.most_objects, candidates.most_objects)
   } else {
@@ -58,7 +63,7 @@ fn read_recipe(options: Options) -> Recipe {
 
   objects = options.objects else min(family.usual_objects, most)
   if not family.fewest_objects <= objects <= most {
-    cause: LogLine = if most < family.most_objects { " with --level" } else { "" }
+    cause: LogLine = if most < family.most_objects { " with --level or --class" } else { "" }
     fail cli.invalid(
       "envy",
       "--objects must be from {family.fewest_objects} to {most} for {family.siblings} siblings{cause}",
@@ -82,10 +87,39 @@ fn save_puzzle(recipe: Recipe, has_second_hint: Bool, folder: Path) {
   Stdout.write(system.raw_name_bytes("{key_path}\n{sheet_path}\n"))
 }
 
+fn read_pupils(list: Path, usual_level: Level) -> List<Pupil> {
+  file = io.read(list) catch e { fail cli.invalid("envy", "{e}") }
+  class_list.parse(file, usual_level) catch problem {
+    fail cli.invalid("envy", "{list}: {problem}")
+  }
+}
+
+fn save_class(list: cli.File, usual_level: Level, start: Recipe, folder: Path) {
+  pupils = read_pupils(list.path(), usual_level)
+  set = class_set.assign(pupils, start) catch class_set.NoneLeft { pupil } {
+    name = system.unquoted_line(pupil.name)
+    fail cli.invalid(
+      "envy",
+      "no level {pupil.level} puzzle is left for {name}; try more objects, or another seed",
+    )
+  }
+
+  paths = class_files.save(set, list.setting().path_text(), folder)
+  for given in set.assignments {
+    Console.print(
+      "{given.pupil.name}: level {given.pupil.level}, puzzle {given.exercise.recipe.seed}"
+    )
+  }
+
+  Stdout.write(system.raw_name_bytes("{paths.marks}\n{paths.keys}\n{paths.sheets}\n"))
+}
+
 fn run(options: Options) {
   start = read_recipe(options)
   folder = options.folder.path()
-  if options.level is some(level) {
+  if options.class is some(list) {
+    save_class(list, usual_level: options.level else 1, start, folder)
+  } else if options.level is some(level) {
     var search = Candidates.new(start)
     found = search.first(level, taken: []) else fail cli.invalid(
       "envy",

@@ -268,7 +268,7 @@ test "with --level there are ten objects at most, which five siblings get by def
     with scenarios {
   with_tool(() => {
     expect run_command("no --siblings 4 --objects 11 --level 2 --seed 1")
-      == refusal("--objects must be from 7 to 10 for 4 siblings with --level")
+      == refusal("--objects must be from 7 to 10 for 4 siblings with --level or --class")
     expect run_command("no --siblings 2 --objects 9 --level 2")
       == refusal("--objects must be from 3 to 8 for 2 siblings")
     expect not was_made("no")
@@ -287,6 +287,79 @@ test "refuses a bad level, or one that no candidate has, and saves nothing" with
 
     expect run_command("out --siblings 2 --objects 3 --level 4 --seed 1")
       == refusal("found no level 4 puzzle; try more objects, or another seed")
+    expect not was_made("out")
+  })
+}
+
+const list_7b: Str =
+  "\u{feff}Ann\r\nOkafor, Jo\r\n\r\n  Zoë O'Neil <Z&Z> ,  3 \r\nOkafor, Sam,2\r\nAnn, 4\r\nLee, 2"
+
+fn class_paths(name: Str) -> List<Text> {
+  ["{name}-marks.svg", "{name}-keys.html", "{name}-sheets.html"]
+}
+
+fn success(lines: [Text]) -> CommandResult { CommandResult { stdout: "{lines.join("\n")}\n" } }
+
+test "--class saves just three files, and prints each pupil's puzzle and then the paths"
+    with scenarios {
+  with_tool(() => {
+    write_file("lists/7b.txt", list_7b)
+    pupils: List<Text> = [
+      "Ann: level 1, puzzle 7",
+      "Okafor, Jo: level 1, puzzle 8",
+      "Zoë O'Neil <Z&Z>: level 3, puzzle 6",
+      "Okafor, Sam: level 2, puzzle 5",
+      "Ann: level 4, puzzle 13",
+      "Lee: level 2, puzzle 10",
+    ]
+
+    paths = class_paths("out/7b-3x7-5")
+    expect run_command("out --class lists/7b.txt --seed 5") == success(pupils + paths)
+    files = scenarios.main_host().edit_disk(disk => disk.files.keys())
+    expect files.filter(path => path.starts_with("out/")).sorted() == paths.sorted()
+  })
+}
+
+test "a pattern isn't given out twice, even at another level" with scenarios {
+  with_tool(() => {
+    write_file("small.txt", "Ann, 3\nBen\nCy\nDi\n")
+    pupils: List<Text> = [
+      "Ann: level 3, puzzle 3",
+      "Ben: level 1, puzzle 4",
+      "Cy: level 1, puzzle 6",
+      "Di: level 1, puzzle 11",
+    ]
+
+    expect run_command("out --class small.txt --objects 5 --seed 3")
+      == success(pupils + class_paths("out/small-3x5-3"))
+  })
+}
+
+test "--level is for the pupils whose lines have none, and five siblings get ten objects"
+    with scenarios {
+  with_tool(() => {
+    write_file("two", "Ann, 1\nBen\n")
+    lines = run_command("out --class two --siblings 5 --level 3 --seed 1").stdout.lines()
+    expect lines[0] == "Ann: level 1, puzzle 11" and lines[1].starts_with("Ben: level 3, ")
+    expect lines[2] == "out/two-5x10-1-marks.svg"
+  })
+}
+
+test "refuses a class that it can't make, and saves nothing" with scenarios {
+  with_tool(() => {
+    write_file("six.txt", "Ann\nBen\nCy\nDi\nEd\nFay\n")
+    expect run_command("out --class six.txt --siblings 2 --objects 3 --seed 1")
+      == refusal("no level 1 puzzle is left for Fay; try more objects, or another seed")
+    expect run_command("out --class six.txt --siblings 5 --objects 11")
+      == refusal("--objects must be from 10 to 10 for 5 siblings with --level or --class")
+
+    write_file("bad.txt", "Ann, 1\n\nBen, 5\n")
+    expect run_command("out --class bad.txt --seed 1")
+      == refusal(`"bad.txt": line 3: a level must be from 1 to 4`)
+
+    write_file("empty.txt", "\n")
+    expect run_command("out --class empty.txt") == refusal(`"empty.txt": it lists no pupils`)
+    expect run_command("out --class lost.txt") == refusal(`"lost.txt": no such file or folder`)
     expect not was_made("out")
   })
 }

@@ -104,3 +104,30 @@ pub fn document(title: Str, footer: Str, body: [Html]) -> Html {
 
     """
 }
+
+// A break comes before each page but the first, since one after the last would add a blank page.
+const booklet_style: Html = """
+  <style>
+  @page \{ size: 210mm 297mm; margin: 0 }
+  body \{ margin: 0 }
+  body > svg \{ display: block }
+  body > svg + svg \{ break-before: page }
+  </style>
+  """
+
+// An HTML file that prints each of these documents on a page of its own.
+pub fn booklet(title: Str, pages: [Html]) -> Html {
+  """
+    <!doctype html>
+    <html lang="en">
+    <head>
+    <meta charset="utf-8">
+    <title>{title}</title>
+    {booklet_style}
+    </head>
+    <body>
+    {Html.join(pages)}</body>
+    </html>
+
+    """
+}

@@ -1,0 +1,73 @@
+// Draws a class set's three files, and saves them so that sheets never lie beside another set's
+// keys.
+import io
+import markup
+import ./class_set { Assignment, ClassSet }
+import ./key
+import ./marks
+import ./page
+import ./sheet
+
+pub data Paths { marks: Path, keys: Path, sheets: Path }
+
+// `list` is the path of the class list, which the files are named after.
+pub fn save(set: ClassSet, list: Str, folder: Path) -> Paths {
+  name = "{stem(list)}-{set.start.file_tag()}"
+  paths = Paths {
+    marks: "{folder}/{name}-marks.svg",
+    keys: "{folder}/{name}-keys.html",
+    sheets: "{folder}/{name}-sheets.html",
+  }
+
+  var keys = List<Html>(), sheets = List<Html>()
+  for given in set.assignments {
+    (key_page, sheet_page) = draw_pages(given)
+    keys.push(key_page)
+    sheets.push(sheet_page)
+  }
+
+  io.make_folders(folder)
+
+  // Two lists may have the same name, so another run mustn't save between these three files.
+  _lock = io.lock("{folder}/")
+  replace_files(
+    paths,
+    marks.draw(set).xml(),
+    page.booklet("Divide It Without Envy: the keys", keys).xml(),
+    page.booklet("Divide It Without Envy", sheets).xml(),
+  )
+
+  paths
+}
+
+// Returns the pupil's key and sheet.
+fn draw_pages(given: Assignment) -> (Html, Html) {
+  made = given.exercise
+  footer = made.recipe.footer()
+  key_page = key.draw(made.house, made.puzzle, footer, given.pupil.name)
+  sheet_page =
+    sheet.draw(made.house, made.puzzle.values, footer, made.puzzle.level(), given.pupil.name)
+  (key_page, sheet_page)
+}
+
+// The old sheets go first and the new ones come last, so there are none while the rest changes.
+fn replace_files(paths: Paths, marks_file: [u8], keys_file: [u8], sheets_file: [u8]) {
+  io.remove(paths.sheets)
+  io.save(paths.marks, marks_file)
+  io.save(paths.keys, keys_file)
+  io.save(paths.sheets, sheets_file)
+}
+
+// A file's name, without its folder or its extension.
+fn stem(path: Str) -> Str {
+  name = path.cut_last('/').1 else path
+  before_dot = name.cut_last('.').0
+  if before_dot.is_empty() { name } else { before_dot }
+}
+
+test "a list's stem has no folder, and loses only its last extension" {
+  expect stem("lists/7b.txt") == "7b"
+  expect stem("../2027.spring/7b") == "7b"
+  expect stem("7b.new.csv") == "7b.new"
+  expect stem("lists/.7b") == ".7b"
+}
