@@ -363,3 +363,115 @@ test "refuses a class that it can't make, and saves nothing" with scenarios {
     expect not was_made("out")
   })
 }
+
+// A booklet's pages, each from just after the start of its outermost tag.
+fn pages_of(path: Str) -> List<Text> {
+  saved(path).split_text("<svg xmlns=").map(part => Text(part)).split_off(1)
+}
+
+test "each pupil's sheet, key and marking row show the puzzle that their footer makes"
+    with scenarios {
+  with_tool(() => {
+    write_file("7b.txt", "Ann\nBen, 3\nAnn, 2\nCy, 3\n")
+    [marks_path, keys_path, sheets_path] =
+      run_command("out --class 7b.txt").stdout.lines().last_items(3) else panic("no paths")
+
+    (rows, keys, sheets) =
+      (groups(saved(marks_path), "pupil"), pages_of(keys_path), pages_of(sheets_path))
+    expect rows.size == 4 and keys.size == 4 and sheets.size == 4
+    for at, (name, level) in [("Ann", 1), ("Ben", 3), ("Ann", 2), ("Cy", 3)] {
+      printed = read_sheet(sheets[at])
+      solution = model.all_solutions(printed.points)[0]
+      expect model.level(printed.points, solution) == level
+      expect sheets[at].contains(">Exactly {level} object")
+        and groups(sheets[at], "pile").is_empty()
+      expect groups(keys[at], "pile")
+        == List.filled_by(3, owner => expected_pile(printed, solution, owner))
+
+      seed = rows[at][2]
+      expect rows[at].filter(words => words != "*")
+        == [Text(name), "{level}", seed] + solution.map(owner => Text(["R", "B", "G"][owner]))
+      for page in [sheets[at], keys[at]] {
+        expect page.contains(">Name: {name}<")
+        expect page.contains(">Puzzle {seed} for 3 siblings and 7 objects<")
+      }
+
+      expect run_command("again --seed {seed}").exit_code == 0
+      expect read_sheet(saved("again/puzzle-3x7-{seed}-sheet.svg")) == printed
+    }
+  })
+}
+
+fn class_in(folder: Str) -> List<Text?> {
+  class_paths("{folder}/7b-2x4-1").map(path => read_file(path))
+}
+
+fn class_command(folder: Str, list: Str) -> Text {
+  "{folder} --class {list}/7b.txt --siblings 2 --objects 4 --seed 1"
+}
+
+// Both lists have the same name, so they make files of the same names.
+fn write_two_lists() {
+  write_file("old/7b.txt", "Ann\nBen\n")
+  write_file("new/7b.txt", "Ben, 2\nCy\nAnn\n")
+}
+
+test "whatever fails as a changed list is saved, no sheets are left beside others' keys or marks"
+    with scenarios {
+  with_tool(() => {
+    write_two_lists()
+    for (folder, list) in [("before", "old"), ("after", "new"), ("out", "old")] {
+      expect run_command(class_command(folder, list)).exit_code == 0
+    }
+
+    result = simulate(() => run_command(class_command("out", "new")))
+
+    (left, before, after) = (class_in("out"), class_in("before"), class_in("after"))
+    expect left[2] is none or left == before or left == after
+    for at in 0..2 { expect left[at] == before[at] or left[at] == after[at] }
+    if result.exit_code == 0 or not result.stdout.is_empty() { expect left == after }
+
+    expect run_command(class_command("out", "new")).exit_code == 0
+    expect class_in("out") == after
+  })
+}
+
+test "two runs with different lists of one name never mix their files" with scenarios {
+  with_tool(() => {
+    write_two_lists()
+    check_concurrent(class_command("out", "old"), class_command("out", "new"))
+  })
+}
+
+test "a refused run leaves the class's old files alone" with scenarios {
+  with_tool(() => {
+    write_two_lists()
+    expect run_command(class_command("out", "old")).exit_code == 0
+    before = class_in("out")
+    write_file("new/7b.txt", "Ann, 4\n")
+    expect run_command(class_command("out", "new")).exit_code == 2
+    expect class_in("out") == before
+  })
+}
+
+test "a class's files are saved even if nobody reads their names" with scenarios {
+  with_tool(() => {
+    write_two_lists()
+    tool = start_command(class_command("out", "old"))
+    tool.close_output()
+    expect tool.wait_for_exit(10s) == 141
+    expect class_in("out").all(file => file is not none)
+  })
+}
+
+test "it prints a class's real paths, even if the list's name isn't UTF-8" with scenarios {
+  stem = concat(["caf", [0xe9]])
+  with_tool(() => {
+    list = "{system.decode_file_name(stem)}.txt"
+    write_file(list, "Zoë\n")
+    tool = start_command("out --class {list} --seed 5")
+    expect tool.wait_for_exit(10s) == 0
+    expect tool.stdout_bytes()
+      .starts_with(concat(["Zoë: level 1, puzzle 7\nout/", stem, "-3x7-5-marks.svg\n"]))
+  })
+}
