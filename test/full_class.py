@@ -1,0 +1,84 @@
+#!/usr/bin/env python3
+"""Makes sets for 40 pupils with the built program, solves each sheet, and compares the rest."""
+import os
+import re
+import subprocess
+import xml.etree.ElementTree as ElementTree
+from pathlib import Path
+
+from solving import solve
+
+SVG = "{http://www.w3.org/2000/svg}"
+
+
+def words(element):
+    return [text.text for text in element.iter(SVG + "text")]
+
+
+def groups(page, kind):
+    return [words(group) for group in page.iter(SVG + "g") if group.get("class") == kind]
+
+
+def pages(path):
+    body = re.search(r"<body>.*</body>", Path(path).read_text("utf-8"), re.DOTALL)[0]
+    return list(ElementTree.fromstring(body))
+
+
+def check(pupils, siblings, objects, output):
+    """Checks the three files against the printed lines, and returns the puzzles' numbers."""
+    *lines, marks, keys, sheets = output.splitlines()
+    rows = groups(ElementTree.parse(marks), "pupil")
+    keys, sheets = pages(keys), pages(sheets)
+    assert len(lines) == len(rows) == len(keys) == len(sheets) == len(pupils)
+
+    seeds, patterns = [], set()
+    for (name, level), line, row, key, sheet in zip(pupils, lines, rows, keys, sheets):
+        seed = re.fullmatch(re.escape(name) + rf": level {level}, puzzle (\d+)", line)[1]
+        footer = f"Puzzle {seed} for {siblings} siblings and {objects} objects"
+        assert all({f"Name: {name}", footer} <= set(words(page)) for page in (sheet, key)), line
+
+        cards = groups(sheet, "object")
+        columns = [[int(word) for word in card[2::2]] for card in cards]
+        [piles] = solve(list(zip(*columns)))
+        key_piles = groups(key, "pile")
+        pattern, stickers = "", []
+        for at, column in enumerate(columns):
+            [owner] = [owner for owner, pile in enumerate(piles) if pile >> at & 1]
+            star = ["*"] if column[owner] < max(column) else []
+            assert " ".join([cards[at][0], *star]) in key_piles[owner], line
+            pattern += "RBGYP"[owner]
+            stickers += [pattern[-1], *star]
+
+        assert row == [name, str(level), seed, *stickers], line
+        assert stickers.count("*") == level, line
+        assert any(text.startswith(f"Exactly {level} object") for text in words(sheet)), line
+        seeds.append(int(seed))
+        patterns.add(pattern)
+
+    assert len(patterns) == len(pupils)
+    return seeds
+
+
+def run(list_name, lines, options):
+    Path(list_name).write_text("".join(line + "\n" for line in lines), "utf-8")
+    command = [os.environ["PROGRAM"], "out", "--class", list_name, *options.split()]
+    return subprocess.check_output(command, encoding="utf-8")
+
+
+# The ticket's own class, where --level stands in for the 2s.
+year9 = [("W" * 30, 4), ("é" * 30, 1)] + [(f"Pupil {n}", 2 if n % 5 else 3) for n in range(3, 41)]
+listed = [name if level == 2 else f"{name}, {level}" for name, level in year9]
+printed = run("year9.csv", listed, "--siblings 4 --level 2 --seed 100")
+assert printed.splitlines()[40:] == [
+    f"out/year9-4x9-100-{file}" for file in ("marks.svg", "keys.html", "sheets.html")
+]
+assert check(year9, 4, 9, printed) == [
+    114, 118, 100, 105, 101, 106, 107, 109, 113, 102, 120, 124, 125, 131,
+    103, 138, 141, 146, 150, 108, 165, 166, 170, 176, 110, 183, 187, 188,
+    192, 111, 205, 218, 220, 231, 112, 232, 235, 236, 238, 116,
+]
+
+# The largest puzzles, with the longest numbers.
+largest = [(f"<Pupil> & {n}", n % 4 + 1) for n in range(40)]
+listed = [f"{name}, {level}" for name, level in largest]
+check(largest, 5, 10, run("largest.txt", listed, f"--siblings 5 --seed {2**64 - 2000}"))
