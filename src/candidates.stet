@@ -11,15 +11,47 @@ const most_seeds = 2000
 
 // The puzzles of the seeds from `start` up. Each is made once, and only when a search reaches it.
 pub type Candidates { pub readonly start: Recipe, made: List<Exercise> }
+  claim every at, exercise in @made {
+    is_candidate(exercise, @start) and exercise.recipe.seed == @start.seed + at
+  }
+
+// Whether one of the 2,000 seeds from `start` up makes this puzzle, at the same size.
+pub spec fn is_candidate(exercise: Exercise, start: Recipe) -> Bool {
+  exercise.recipe.family == start.family
+    and exercise.recipe.objects == start.objects
+    and 0 <= Int(exercise.recipe.seed) - Int(start.seed) < 2000
+}
 
 pub fn Candidates.new(start: Recipe) -> Candidates { Candidates { start, made: [] } }
 
 // Returns the first candidate of this level whose answer isn't one of the `taken` patterns.
 pub fn Candidates.first(edit self, level: Level, taken: [List<Int>]) -> Exercise? {
-  claim if result is some(found) { suits(found, level, taken) }
+  claim @start == old @start
+  claim if result is some(found) { is_candidate(found, @start) and suits(found, level, taken) }
+
+  // No candidate that would suit is passed over.
+  claim every other: Exercise {
+    if is_candidate(other, @start) and suits(other, level, taken) {
+      result is some(found) and found.recipe.seed <= other.recipe.seed
+    }
+  }
 
   for at in 0..seed_count(@start.seed) {
+    invariant every other: Exercise {
+      if is_candidate(other, @start) and other.recipe.seed < @start.seed + at {
+        not suits(other, level, taken)
+      }
+    }
+
     if at == @made.size { @made.push(candidate(@start, at)) }
+    prove every other: Exercise {
+      if is_candidate(other, @start) and other.recipe.seed == @start.seed + at {
+        other.puzzle == @made[at].puzzle
+      }
+    } by {
+      recipe.a_recipe_makes_one_puzzle(other, @made[at])
+    }
+
     puzzle = @made[at].puzzle
     if puzzle.level() == level and not taken.has(puzzle.answer) { return @made[at] }
   }

@@ -12,11 +12,24 @@ pub data Paths { marks: Path, keys: Path, sheets: Path }
 
 // `list` is the path of the class list, which the files are named after.
 pub fn save(set: ClassSet, list: Str, folder: Path) -> Paths {
-  name = "{stem(list)}-{set.start.file_tag()}"
+  // The marking list is drawn from the same set as the pages. Each sheet has one of its pupils'
+  // names, with that pupil's own puzzle, footer and level.
+  claim before marks.draw(marked) { marked == set }
+  claim before sheet.draw(house, values, footer, level, name) {
+    any given in set.assignments {
+      name == given.pupil.name
+        and level == given.pupil.level
+        and house == given.exercise.house
+        and values == given.exercise.puzzle.values
+        and footer == given.exercise.recipe.footer()
+    }
+  }
+
+  prefix = "{stem(list)}-{set.start.file_tag()}"
   paths = Paths {
-    marks: "{folder}/{name}-marks.svg",
-    keys: "{folder}/{name}-keys.html",
-    sheets: "{folder}/{name}-sheets.html",
+    marks: "{folder}/{prefix}-marks.svg",
+    keys: "{folder}/{prefix}-keys.html",
+    sheets: "{folder}/{prefix}-sheets.html",
   }
 
   var keys = List<Html>(), sheets = List<Html>()
@@ -52,6 +65,13 @@ fn draw_pages(given: Assignment) -> (Html, Html) {
 
 // The old sheets go first and the new ones come last, so there are none while the rest changes.
 fn replace_files(paths: Paths, marks_file: [u8], keys_file: [u8], sheets_file: [u8]) {
+  claim before io.save(_, _) { io.remove(paths.sheets) returned _ }
+  claim before io.save(path, _) {
+    identical(path, paths.marks)
+      or identical(path, paths.keys)
+      or (io.save(paths.marks, marks_file) returned _ and io.save(paths.keys, keys_file) returned _)
+  }
+
   io.remove(paths.sheets)
   io.save(paths.marks, marks_file)
   io.save(paths.keys, keys_file)

@@ -1,5 +1,5 @@
 // Decides which pupil gets which puzzle. Only this module can make a ClassSet.
-import ./candidates { Candidates }
+import ./candidates { Candidates, is_candidate }
 import ./class_list { Pupil }
 import ./recipe { Exercise, Recipe }
 
@@ -18,12 +18,27 @@ pub type ClassSet { pub readonly start: Recipe, pub readonly assignments: List<A
   }
   // Each pupil's puzzle is at their own level.
   claim every given in @assignments { given.exercise.puzzle.level() == given.pupil.level }
+  // It's the first candidate of that level whose pattern no earlier pupil has.
+  claim every given in @assignments { is_candidate(given.exercise, @start) }
+  claim every at, given in @assignments {
+    every other: Exercise {
+      if is_candidate(other, @start)
+          and other.puzzle.level() == given.pupil.level
+          and other.recipe.seed < given.exercise.recipe.seed {
+        any earlier in 0..at {
+          @assignments[earlier].exercise.puzzle.answer == other.puzzle.answer
+        }
+      }
+    }
+  }
 
 pub data NoneLeft { pupil: Pupil }
 
 // In list order, each pupil gets the first candidate of their level whose pattern is still free.
 pub fn assign(pupils: [Pupil], start: Recipe) -> ClassSet {
-  claim if succeeds { result.assignments.map(given => given.pupil) == pupils }
+  claim if succeeds {
+    result.assignments.map(given => given.pupil) == pupils and result.start == start
+  }
 
   var search = Candidates.new(start), assignments = List<Assignment>()
   for pupil in pupils {

@@ -13,14 +13,21 @@ pub type Exercise {
   pub readonly house: Household,
   pub readonly puzzle: Puzzle,
 }
+  // The recipe is enough to make the same people, objects and puzzle again.
+  claim invent(@recipe) == (@house, @puzzle)
 
 pub fn Recipe.make(self) -> Exercise {
   claim result.recipe == self
 
-  var rng = random.new(@seed)
-  house = household.invent(@family.siblings, @objects, edit rng)
-  puzzle = tuner.invent(@family, @objects, edit rng)
+  (house, puzzle) = invent(self)
   Exercise { recipe: self, house, puzzle }
+}
+
+fn invent(recipe: Recipe) -> (Household, Puzzle) {
+  Recipe { family, objects, seed } = recipe
+  var rng = random.new(seed)
+  house = household.invent(family.siblings, objects, edit rng)
+  (house, tuner.invent(family, objects, edit rng))
 }
 
 pub fn Recipe.footer(self) -> Text {
@@ -29,3 +36,10 @@ pub fn Recipe.footer(self) -> Text {
 
 // The whole recipe goes in a file's name, so that one puzzle's page never replaces another's.
 pub fn Recipe.file_tag(self) -> Text { "{@family.siblings}x{@objects}-{@seed}" }
+
+// So a footer, which gives the whole recipe, is enough to make its puzzle again.
+pub proof fn a_recipe_makes_one_puzzle(first: Exercise, second: Exercise) {
+  claim if first.recipe == second.recipe {
+    first.house == second.house and first.puzzle == second.puzzle
+  }
+}
