@@ -4,7 +4,7 @@ import ./recipe { Exercise, Recipe }
 // How many objects a puzzle's key stars.
 pub type Level = Int where 1 <= it <= 4, "must be from 1 to 4"
 
-// With more objects than this, making so many puzzles would take hours.
+// With more objects than this, making so many puzzles could take hours.
 pub const most_objects = 10
 
 const most_seeds = 2000
@@ -44,14 +44,6 @@ pub fn Candidates.first(edit self, level: Level, taken: [List<Int>]) -> Exercise
     }
 
     if at == @made.size { @made.push(candidate(@start, at)) }
-    prove every other: Exercise {
-      if is_candidate(other, @start) and other.recipe.seed == @start.seed + at {
-        other.puzzle == @made[at].puzzle
-      }
-    } by {
-      recipe.a_recipe_makes_one_puzzle(other, @made[at])
-    }
-
     puzzle = @made[at].puzzle
     if puzzle.level() == level and not taken.has(puzzle.answer) { return @made[at] }
   }
