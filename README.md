@@ -29,6 +29,45 @@ With fewer objects there's seldom any solution, and with more it's hard to leave
 sizes take under a second. Twelve objects take a few seconds, and now and then 20 or more. Puzzles
 with more than about nine objects are very hard to solve by hand.
 
+### Levels
+
+A puzzle's **level** is how many objects its key stars: those that go to a sibling who values them
+less than somebody else does.
+
+    tmp/envy puzzles --level 3 --seed 4   # saves puzzle 6, the first at level 3
+
+`--level`, from 1 to 4, looks through the **candidates**: the puzzles of 2,000 seeds, counting up from
+`--seed` or a fresh one. It saves the first of that level under its own seed, and the sheet has a
+second hint that gives the level.
+
+### A class set
+
+    tmp/envy puzzles --class lists/7b.txt --seed 5
+
+The list is in UTF-8, and has 1 to 40 pupils, one to a line. A name has 1 to 30 characters, and may
+repeat. A line may end in a comma and a level. Otherwise the level is `--level`, or else 1. Blank
+lines, and spaces around names and levels, are ignored.
+
+    Ann
+    Okafor, Jo
+    Okafor, Sam, 2
+
+In list order, each pupil gets the first candidate of their level whose **pattern** no earlier pupil
+has. A pattern is the answer's sticker colors, in the order of the sheet's cards. It saves three
+files, replacing any that have these names, and then prints each pupil's puzzle and the paths.
+
+| File                   | What it has                                                            |
+|------------------------|------------------------------------------------------------------------|
+| `7b-3x7-5-marks.svg`   | One page, with each pupil's level, puzzle number, pattern and stars    |
+| `7b-3x7-5-keys.html`   | A page for each pupil: their key, with their name                      |
+| `7b-3x7-5-sheets.html` | A page for each pupil: their sheet, with their name and second hint    |
+
+Both options allow ten objects at most, so five siblings then get ten by default. They exit with 2,
+and save nothing, for more objects, a bad level, a list that's unreadable or wrong, or if no candidate
+is left. Small puzzles have few patterns and seldom reach the high levels, so then try more objects.
+A class of 40 takes under a second at the default size, and up to 15 seconds or so with ten objects.
+Finding that no candidate is left can take half a minute or more.
+
 ## What's proved
 
 The tuner only proposes values. They're checked on every run, by a search that's proved to miss no
@@ -45,10 +84,25 @@ envy-free division and to count none twice. So for every puzzle that's accepted:
 
 The check never rejects values that keep those rules.
 
+These are proved of levels and class sets:
+
+- A level is exactly how many objects go to a sibling who values them less than somebody else does.
+- The search returns the first candidate that will do, and only comes back empty if none will.
+- A set has the pupils that were read from the list, in order. Each has the first candidate of their
+  level whose answer no earlier pupil has, so no two have the same answer. That different answers
+  show as different stickers is only tested.
+- The same sizes and seed always make the same people, objects and puzzle. That the footer prints
+  them is only tested.
+
 These are proved of the pages:
 
 - A sheet is only drawn from an accepted puzzle's values, and after a key has been drawn for that
-  puzzle with the same names, objects and footer.
+  puzzle with the same names, objects, footer and pupil. If it's given a level for its second hint,
+  that's the puzzle's own.
+- Each of a class's sheets is drawn with a pupil's name and that pupil's own puzzle, footer and level,
+  and the marking list is drawn from the same set.
+- The function that saves a class's files removes the old sheets before it saves anything, and only
+  saves the new sheets once the marks and keys are saved.
 - Drawing a sheet never runs the search for the answer.
 - The functions that work out the hint, add up the key's totals and choose its stars are right.
 
@@ -63,18 +117,22 @@ do they show that a run finishes, or that it can't panic.
 - That the pages put the right things in the right places. Tests find them by position, on a sheet
   and a key of each of the 21 sizes: the wording and the hint, the legend's colors, each card's
   picture and points, the checking grid's shading, and the key's columns, piles, boxes and stars.
+- That each row of the marking list has its pupil's level, number, dots, initials and stars.
 - That everything fits on the paper, and nothing overlaps. Words are measured as Helvetica or Arial
-  would set them, and also in DejaVu Sans, the wider font that Linux usually falls back to.
-- That each page prints at full size on one piece of A4. A script prints them with Chromium, if it's
-  installed. It checks the paper, and the page tests check that no margin is asked for. No other
-  browser has been tried.
+  would set them, and also in DejaVu Sans, the wider font that Linux usually falls back to. Pupils'
+  names are given a fixed width, which a script measures in Chromium for very wide letters.
+- That each page prints at full size on one piece of A4, and that a class's files have no blank page.
+  A script prints them with Chromium, if it's installed. No other browser has been tried.
+- That a class list is read by its rules, and that what should be refused is, with nothing saved.
 - That the saved pages agree. A script reads the numbers off a sheet of every size, solves it another
-  way, and compares the hint and the key.
+  way, and compares the hint and the key. Another does so for two classes of 40, and compares each
+  pupil's second hint, key and marking row.
 - That the tuner finds a puzzle at every size. It keeps trying until it does.
 - That nothing is worth under 2 points, and that no two siblings nearly agree.
 - That a seed makes the same pages again, and that seed 1 still makes the puzzles that earlier
   versions did, up to ten objects.
-- That a crash or a failing disk never leaves a page partly saved, or a sheet without its key.
-- That two runs can save in one folder at the same time.
+- That a crash or a failing disk never leaves a page partly saved, a sheet without its key, or a
+  class's sheets beside another list's keys or marks.
+- That two runs can save in one folder at the same time, even for two lists of the same name.
 
 That each picture looks like its title was only checked by eye.
