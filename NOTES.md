@@ -1,10 +1,9 @@
 # Notes
 
 ## Open questions about the spec
-- **What's a "character" in a pupil's name?** We count what a reader sees, so é is one, even if the
-  file stores its accent separately.
-- **How should a control character in a name appear?** An SVG file can't hold most of them, and the
-  ticket doesn't rule them out. So the name is accepted, and its pages show U+FFFD in their place.
+- **May two pupils keep puzzles that have the same pattern, or the very same puzzle?** The ticket
+  allows any seed and doesn't list this among its bad lines. But rule 12 forbids it, and rule 15
+  forbids giving either pupil another puzzle. So the list is refused, and both lines are named.
 
 ## Rules that must always hold
 1. The answer gives every object, whole, to exactly one sibling.
@@ -22,10 +21,13 @@
     the tuner, the names and the objects, so don't change those three.
 11. The second hint is true: exactly that many objects go to a sibling who values them less than
     somebody else does. That number is the puzzle's level, and its key has as many stars.
-12. Copying never works: no two pupils in a class set have the same pattern of stickers.
+12. Copying never works: no two pupils in a class set have the same pattern of stickers. So a pupil
+    without a puzzle number never gets the pattern of one who has a number, even further down the list.
 13. A pupil's sheet, key and marking row show the same puzzle.
 14. A class's sheets are never left beside keys or marks that aren't theirs, even if the list has
     changed and a run fails part way.
+15. A pupil with a puzzle number is never given any other puzzle. They get the one that this seed
+    makes at the run's size, at its own level, or else the list is refused.
 
 ## Other rules
 - Every object is worth at least 2 points to everybody.
@@ -41,6 +43,12 @@
 - A class's files are named after its list, without the list's folder or its last extension.
 - In a list, only 0 to 9 are digits, so `Ann, -1` is all name, and `Ann, 02` is at level 2. Tabs and
   no-break spaces count as spaces.
+- A puzzle number has to end its line, so `Ann, puzzle 6, 3` is a pupil named `Ann, puzzle 6`, at
+  level 3. A line with a number and no name is a bad line, not a blank one.
+- If a list has several bad lines, the first is reported.
+- A name's characters are counted as a reader sees them, so é is one, even if the file stores its
+  accent separately.
+- A name may have a control character, which its pages show as U+FFFD.
 - A class's old sheets are removed before its marks and keys are saved, and the new sheets are saved
   last. So a run that fails may leave no sheets, and new marks beside old keys.
 - Runs that save class sets in one folder take turns.
