@@ -1,4 +1,5 @@
 // These tests run the real main on a simulated machine, and read its pages as a pupil would.
+import crc
 import system
 import server/scenarios {
   CommandResult, check_concurrent, read_file, run_command, start_command, write_file,
@@ -317,6 +318,16 @@ test "--class saves just three files, and prints each pupil's puzzle and then th
     expect run_command("out --class lists/7b.txt --seed 5") == success(pupils + paths)
     files = scenarios.main_host().edit_disk(disk => disk.files.keys())
     expect files.filter(path => path.starts_with("out/")).sorted() == paths.sorted()
+  })
+}
+
+// These checksums are from before a list could have puzzle numbers.
+test "a list with no puzzle numbers gives the same files as it did" with scenarios {
+  with_tool(() => {
+    write_file("7b.txt", list_7b)
+    expect run_command("out --class 7b.txt --seed 5").exit_code == 0
+    expect class_paths("out/7b-3x7-5").map(path => crc.crc32(0, saved(path)))
+      == [0xf2b23551, 0x126f95b4, 0xf5e3c4f1]
   })
 }
 
