@@ -1,11 +1,26 @@
 // Reads a class list: one pupil to a line, as in "Ann" or "Okafor, Sam, 2".
 import unicode
 import ./candidates { Level }
+import ./recipe { Exercise }
 
 pub const most_pupils = 40
 const longest_name = 30
 
-pub data Pupil { name: Text, level: Level }
+// `kept` is the puzzle whose number is on the pupil's line, if there's one.
+pub data Pupil { name: Text, level: Level, kept: Exercise? = none }
+
+pub fn Pupil.kept_pattern(self) -> List<Int>? { @kept?.puzzle.answer }
+
+// Whether every kept puzzle is at its pupil's level, and no two have the same pattern.
+pub spec fn can_all_keep(pupils: [Pupil]) -> Bool {
+  every later, pupil in pupils {
+    if pupil.kept is some(kept) {
+      kept.puzzle.level() == pupil.level and every earlier in 0..later {
+        if pupils[earlier].kept is some(other) { other.puzzle.answer != kept.puzzle.answer }
+      }
+    }
+  }
+}
 
 pub table Fault | message: LogLine {
   not_utf8      | "it isn't UTF-8"

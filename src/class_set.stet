@@ -1,6 +1,6 @@
 // Decides which pupil gets which puzzle. Only this module can make a ClassSet.
 import ./candidates { Candidates, is_candidate }
-import ./class_list { Pupil }
+import ./class_list { Pupil, can_all_keep }
 import ./recipe { Exercise, Recipe }
 
 pub data Assignment { pupil: Pupil, exercise: Exercise }
@@ -18,15 +18,24 @@ pub type ClassSet { pub readonly start: Recipe, pub readonly assignments: List<A
   }
   // Each pupil's puzzle is at their own level.
   claim every given in @assignments { given.exercise.puzzle.level() == given.pupil.level }
-  // It's the first candidate of that level whose pattern no earlier pupil has.
-  claim every given in @assignments { is_candidate(given.exercise, @start) }
+  // A pupil with a puzzle number is never given any other puzzle.
+  claim every given in @assignments {
+    if given.pupil.kept is some(kept) { given.exercise == kept }
+  }
+  // Any other has the first candidate of their level whose pattern isn't an earlier pupil's, or one
+  // that's kept anywhere in the list.
+  claim every given in @assignments {
+    if given.pupil.kept is none { is_candidate(given.exercise, @start) }
+  }
   claim every at, given in @assignments {
     every other: Exercise {
-      if is_candidate(other, @start)
+      if given.pupil.kept is none
+          and is_candidate(other, @start)
           and other.puzzle.level() == given.pupil.level
           and other.recipe.seed < given.exercise.recipe.seed {
-        any earlier in 0..at {
-          @assignments[earlier].exercise.puzzle.answer == other.puzzle.answer
+        any holder_at, holder in @assignments {
+          (holder_at < at or holder.pupil.kept is not none)
+            and holder.exercise.puzzle.answer == other.puzzle.answer
         }
       }
     }
@@ -34,16 +43,20 @@ pub type ClassSet { pub readonly start: Recipe, pub readonly assignments: List<A
 
 pub data NoneLeft { pupil: Pupil }
 
-// In list order, each pupil gets the first candidate of their level whose pattern is still free.
+// In list order, each pupil who doesn't keep a puzzle gets the first candidate of their level whose
+// pattern is still free.
 pub fn assign(pupils: [Pupil], start: Recipe) -> ClassSet {
+  proved require can_all_keep(pupils)
   claim if succeeds {
     result.assignments.map(given => given.pupil) == pupils and result.start == start
   }
 
+  // Kept patterns are taken from the start, or a pupil higher in the list could be given one.
+  var taken = pupils.filter_map(pupil => pupil.kept_pattern())
   var search = Candidates.new(start), assignments = List<Assignment>()
   for pupil in pupils {
-    taken = assignments.map(given => given.pattern())
-    exercise = search.first(pupil.level, taken) else fail NoneLeft { pupil }
+    exercise = pupil.kept else search.first(pupil.level, taken) else fail NoneLeft { pupil }
+    taken.push(exercise.puzzle.answer)
     assignments.push(Assignment { pupil, exercise })
   }
 

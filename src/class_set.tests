@@ -5,9 +5,11 @@ fn pupils_at(levels: [Level]) -> List<Pupil> {
   List.filled_by(levels.size, at => Pupil { name: "Pupil {at + 1}", level: levels[at] })
 }
 
-fn seeds_for(levels: [Level], start: Recipe) -> List<u64> {
-  assign(pupils_at(levels), start).assignments.map(given => given.exercise.recipe.seed)
+fn seeds_of(pupils: [Pupil], start: Recipe) -> List<u64> {
+  assign(pupils, start).assignments.map(given => given.exercise.recipe.seed)
 }
+
+fn seeds_for(levels: [Level], start: Recipe) -> List<u64> { seeds_of(pupils_at(levels), start) }
 
 test "each pupil gets the first candidate of their level that's left" {
   expect seeds_for([1, 1, 3, 2, 4, 2], Recipe { family: :three, objects: 7, seed: 5 })
@@ -22,21 +24,62 @@ test "a pattern that's taken at one level is taken at all of them" {
 
 test "names the first pupil for whom no pattern is left" {
   expect seeds_for(List.filled(6, 1), Recipe { family: :two, objects: 3, seed: 1 }) fails NoneLeft {
-    pupil: Pupil { name: "Pupil 6", level: 1 },
+    pupil: Pupil { name: "Pupil 6", level: 1, kept: none },
   }
 }
 
-// The ticket's rule, read slowly: it solves each seed's values itself, and compares colors.
-fn model_seeds(levels: [Level], start: Recipe) -> List<u64>? {
-  var seeds = List<u64>(), patterns = List<List<Text>>()
-  for level in levels {
+fn keeping(seed: u64, start: Recipe) -> Pupil {
+  kept = Recipe { ..start, seed }.make()
+  Pupil { name: "Keeper of {seed}", level: Level(kept.puzzle.level()), kept }
+}
+
+test "a pupil keeps their puzzle in their place, whether or not it's a candidate" {
+  start = Recipe { family: :three, objects: 7, seed: 5 }
+  pupils = [keeping(900000, start)] + pupils_at([1]) + [keeping(2, start), keeping(6, start)]
+  expect seeds_of(pupils, start) == [900000, 7, 2, 6]
+}
+
+// Puzzle 15 is at level 3, and has the same pattern as puzzle 18, at level 2.
+test "nobody else gets a kept pattern, whether they're above or below its pupil" {
+  start = Recipe { family: :three, objects: 7, seed: 18 }
+  expect seeds_for([2], start) == [18]
+
+  seed = u64(each(15, 18))
+  expect seeds_of([keeping(seed, start)] + pupils_at([2]), start) == [seed, 20]
+  expect seeds_of(pupils_at([2]) + [keeping(seed, start)], start) == [20, seed]
+}
+
+test "a kept puzzle stays with its pupil, even if that leaves none for an earlier one" {
+  start = Recipe { family: :two, objects: 3, seed: 1 }
+  last_seed = seeds_for(List.filled(5, 1), start)[4]
+  expect seeds_of(
+    pupils_at(List.filled(5, 1)) + [keeping(last_seed, start)],
+    start,
+  ) fails NoneLeft { pupil: Pupil { name: "Pupil 5", level: 1, kept: none } }
+}
+
+// A seed's level and sticker colors, found by solving its values slowly.
+fn model_puzzle(seed: u64, start: Recipe) -> (Int, List<Text>) {
+  made = Recipe { ..start, seed }.make()
+  points = made.puzzle.values.points.map(row => row.map(value => Int(value)))
+  owners = model.all_solutions(points)[0]
+  (model.level(points, owners), owners.map(owner => Text(made.house.siblings[owner].sticker.name)))
+}
+
+// The tickets' rules, read slowly.
+fn model_seeds(pupils: [Pupil], start: Recipe) -> List<u64>? {
+  numbers = pupils.filter_map(pupil => pupil.kept?.recipe.seed)
+  var seeds = List<u64>(), patterns = numbers.map(seed => model_puzzle(seed, start).1)
+  for pupil in pupils {
+    if pupil.kept is some(kept) {
+      seeds.push(kept.recipe.seed)
+      continue
+    }
+
     var seed = start.seed
     loop {
-      made = Recipe { ..start, seed }.make()
-      points = made.puzzle.values.points.map(row => row.map(value => Int(value)))
-      owners = model.all_solutions(points)[0]
-      colors = owners.map(owner => Text(made.house.siblings[owner].sticker.name))
-      if model.level(points, owners) == level and not patterns.has(colors) {
+      (level, colors) = model_puzzle(seed, start)
+      if level == pupil.level and not patterns.has(colors) {
         seeds.push(seed)
         patterns.push(colors)
         break
@@ -50,11 +93,28 @@ fn model_seeds(levels: [Level], start: Recipe) -> List<u64>? {
   seeds
 }
 
+fn expect_as_modeled(pupils: [Pupil], start: Recipe) {
+  match model_seeds(pupils, start) {
+    some(seeds) => expect seeds_of(pupils, start) == seeds
+    none => expect seeds_of(pupils, start) fails NoneLeft { .. }
+  }
+}
+
 test "matches a slow reading of the rule" (seed: u64, is_harder: [Bool; 6]) {
   levels = is_harder.map(harder => Level(if harder { 2 } else { 1 }))
+  expect_as_modeled(pupils_at(levels), Recipe { family: :two, objects: 5, seed })
+}
+
+// With five objects there are so few patterns that the kept ones are often in the way.
+test "matches it when some pupils keep puzzles" (seed: u64, numbers: [u64?; 6]) {
   start = Recipe { family: :two, objects: 5, seed }
-  match model_seeds(levels, start) {
-    some(seeds) => expect seeds_for(levels, start) == seeds
-    none => expect seeds_for(levels, start) fails NoneLeft { .. }
+  var pupils = pupils_at([1, 2, 1, 1, 2, 1])
+  for at, number in numbers {
+    keeper = keeping(number else continue, start)
+
+    // A list that keeps one pattern twice is refused as it's read.
+    if pupils.all(pupil => pupil.kept_pattern() != keeper.kept_pattern()) { pupils[at] = keeper }
   }
+
+  expect_as_modeled(pupils, start)
 }
