@@ -1,7 +1,7 @@
-// Reads a class list: one pupil to a line, as in "Ann" or "Okafor, Sam, 2".
+// Reads a class list: one pupil to a line, as in "Ann", "Okafor, Sam, 2" or "Lee, puzzle 7".
 import unicode
 import ./candidates { Level }
-import ./recipe { Exercise }
+import ./recipe { Exercise, Recipe }
 
 pub const most_pupils = 40
 const longest_name = 30
@@ -22,11 +22,28 @@ pub spec fn can_all_keep(pupils: [Pupil]) -> Bool {
   }
 }
 
-pub table Fault | message: LogLine {
-  not_utf8      | "it isn't UTF-8"
-  bad_level     | "a level must be from 1 to 4"
-  bad_name      | "a name must have 1 to 30 characters"
-  too_many      | "a class has 40 pupils at most"
+pub type Fault =
+  | not_utf8
+  | bad_level
+  | bad_name
+  | too_many
+  | bad_seed
+  | too_hard(level: Int)
+  | other_level(level: Level)
+  | same_pattern(earlier_line: Int)
+
+fn Fault.message(self) -> LogLine {
+  match self {
+    :not_utf8 => "it isn't UTF-8"
+    :bad_level => "a level must be from 1 to 4"
+    :bad_name => "a name must have 1 to 30 characters"
+    :too_many => "a class has 40 pupils at most"
+    :bad_seed => "a puzzle's number can't be above {u64.max_value()}"
+    :too_hard(level) => "that puzzle is at level {level}, and a level must be from 1 to 4"
+    :other_level(level) => "that puzzle is at level {level}, which isn't the line's level"
+    :same_pattern(earlier_line) =>
+      "that puzzle has the same answer as the one on line {earlier_line}, so it could be copied"
+  }
 }
 
 // Lines are numbered from 1, counting blank ones.
@@ -36,39 +53,86 @@ Problem is Shown {
   fn text(self) -> LogLine {
     match self {
       :no_pupils => "it lists no pupils"
-      :bad_line(number, fault) => "line {number}: {fault.message}"
+      :bad_line(number, fault) => "line {number}: {fault.message()}"
     }
   }
 }
 
-// A pupil whose line has no level gets `usual_level`.
-pub fn parse(file: [u8], usual_level: Level) -> List<Pupil> {
-  claim if succeeds { 1 <= result.size <= 40 }
+// A pupil whose line has no level or puzzle number gets `usual_level`. Numbered puzzles are made at
+// the size of `start`, each as its line is read, so that the first bad line is the one reported.
+pub fn parse(file: [u8], usual_level: Level, start: Recipe) -> List<Pupil> {
+  claim if succeeds { 1 <= result.size <= 40 and can_all_keep(result) }
 
-  var pupils = List<Pupil>()
+  var pupils = List<Pupil>(), line_numbers = List<Int>()
   for at, bytes in (file.strip_prefix("\u{feff}") else file).split('\n').list() {
     line = unicode.trim(bytes.utf8() else fail Problem.bad_line(at + 1, :not_utf8))
     if line.is_empty() { continue }
     if pupils.size == most_pupils { fail Problem.bad_line(at + 1, :too_many) }
-    pupils.push(parse_pupil(line, usual_level) catch fault { fail Problem.bad_line(at + 1, fault) })
+    pupil = parse_pupil(line, usual_level, start) catch fault {
+      fail Problem.bad_line(at + 1, fault)
+    }
+
+    // Neither pupil may be given another puzzle, so only the teacher can settle this.
+    if pupil.kept_pattern() is some(pattern)
+        and pupils.find_where(other => other.kept_pattern() == pattern) is some(earlier) {
+      fail Problem.bad_line(at + 1, :same_pattern(line_numbers[earlier]))
+    }
+
+    pupils.push(pupil)
+    line_numbers.push(at + 1)
   }
 
   if pupils.is_empty() { fail Problem.no_pupils }
   pupils
 }
 
-fn parse_pupil(line: Str, usual_level: Level) -> Pupil {
-  (name, digits) = cut_level(line)
+fn parse_pupil(line: Str, usual_level: Level, start: Recipe) -> Pupil {
+  // A pupil keeps a puzzle just when their line has a number. It's that seed's, at the run's size.
+  claim if succeeds {
+    match cut_puzzle(line).1 {
+      none => result.kept is none
+      some(digits) => result.kept is some(kept)
+        and kept.recipe.seed == digits.to_u64()
+        and kept.recipe.family == start.family
+        and kept.recipe.objects == start.objects
+        and kept.puzzle.level() == result.level
+    }
+  }
+
+  (rest, seed_digits) = cut_puzzle(line)
+  (name, level_digits) = cut_level(rest)
   if not 1 <= unicode.grapheme_count(name) <= longest_name { fail Fault.bad_name }
-  written = digits else return Pupil { name, level: usual_level }
-  number = written.to_int() else fail Fault.bad_level
-  Pupil { name, level: Level.of(number) else fail Fault.bad_level }
+  written_level = level_digits.map(digits => parse_level(digits))
+  number = seed_digits else return Pupil { name, level: written_level else usual_level }
+
+  kept = Recipe { ..start, seed: number.to_u64() else fail Fault.bad_seed }.make()
+  stars = kept.puzzle.level()
+  level = Level.of(stars) else fail Fault.too_hard(stars)
+  if written_level is some(written) and written != level { fail Fault.other_level(level) }
+  Pupil { name, level, kept }
+}
+
+fn parse_level(digits: Str) -> Level {
+  number = digits.to_int() else fail Fault.bad_level
+  Level.of(number) else fail Fault.bad_level
+}
+
+// Returns what comes before an ending such as ", puzzle 6", and its digits if the line has one.
+fn cut_puzzle(line: Str) -> (Str, Str?) {
+  (before, some(after)) = line.cut_last(',') else return (line, none)
+  ["puzzle" | "Puzzle", digits] = unicode.words(after) else return (line, none)
+  if not is_number(digits) { return (line, none) }
+  (unicode.trim(before), digits)
 }
 
 // Returns the name, and the digits after the last comma if the line ends that way.
 fn cut_level(line: Str) -> (Str, Str?) {
   (before, some(after)) = line.cut_last(',') else return (line, none)
   digits = unicode.trim(after)
-  if digits.is_empty() or not digits.bytes.all(byte => byte.is_digit()) { return (line, none) }
+  if not is_number(digits) { return (line, none) }
   (unicode.trim(before), digits)
+}
+
+fn is_number(word: Str) -> Bool {
+  not word.is_empty() and word.bytes.all(byte => byte.is_digit())
 }

@@ -1,5 +1,7 @@
+const start = Recipe { family: :three, objects: 7, seed: 5 }
+
 fn read(file: [u8], usual_level: Level = 1) -> List<(Text, Int)> {
-  parse(file, usual_level).map(pupil => (pupil.name, Int(pupil.level)))
+  parse(file, usual_level, start).map(pupil => (pupil.name, Int(pupil.level)))
 }
 
 test "ignores blank lines, spaces, Windows line ends and a byte-order mark" {
@@ -48,7 +50,84 @@ test "a line that isn't UTF-8 is named" {
   expect read(concat(["Ann\r\n\r\nZo", [0xeb], "\r\n"])) fails :bad_line(3, :not_utf8)
 }
 
+// Each pupil's name, level and puzzle number, where lines with neither are at level 2.
+fn read_kept(file: [u8]) -> List<(Text, Int, u64?)> {
+  parse(file, usual_level: 2, start)
+    .map(pupil => (pupil.name, Int(pupil.level), pupil.kept?.recipe.seed))
+}
+
+test "a line may end in a puzzle number, whose puzzle sets the level" {
+  ending = each(
+    ", puzzle 6",
+    ",Puzzle 6",
+    " ,  puzzle   006 \r",
+    "\u{a0},\tPuzzle\u{a0}6\t",
+    ", puzzle 0000000000000000000000000000006",
+    ", 3, puzzle 6",
+    " , 03 , puzzle 6",
+  )
+
+  name = each("Ann", "Okafor, Jo", "Ann,", "3", "puzzle 7", "Ann, puzzle 7", "W".repeat(30))
+  expect read_kept("{name}{ending}") == [(Text(name), 3, 6)]
+}
+
+test "anything else is part of the name" {
+  line = each(
+    "Jo Puzzle 7",
+    "puzzle 7",
+    "Ann, puzzle",
+    "Ann, puzzle7",
+    "Ann, PUZZLE 7",
+    "Ann, puzzles 7",
+    "Ann, my puzzle 7",
+    "Ann, puzzle 7 8",
+    "Ann, puzzle 7th",
+    "Ann, puzzle -7",
+    "Ann, puzzle +7",
+    "Ann, puzzle ７",
+    "Ann, puzzle 7,",
+  )
+
+  expect read_kept(line) == [(Text(line), 2, none)]
+}
+
+test "a puzzle number has to end its line" {
+  expect read_kept("Ann, puzzle 6, 3") == [("Ann, puzzle 6", 3, none)]
+}
+
+test "a puzzle number can be any seed, but no more" {
+  expect read_kept("Ann, puzzle 000")[0].2 == 0
+  expect read_kept("Ann, puzzle 18446744073709551615") == [("Ann", 3, u64.max_value())]
+  expect read("Ann\n\nBen, puzzle 18446744073709551616") fails :bad_line(3, :bad_seed)
+}
+
+test "what comes before a puzzle number has the usual rules" {
+  expect read("Ann\n, puzzle 6") fails :bad_line(2, :bad_name)
+  expect read(", 3, puzzle 6") fails :bad_line(1, :bad_name)
+  expect read("{"W".repeat(31)}, puzzle 6") fails :bad_line(1, :bad_name)
+  expect read("Ann, 5, puzzle 64") fails :bad_line(1, :bad_level)
+}
+
+test "a kept puzzle's level can't be above 4, or differ from the line's" {
+  expect read("Ann, 4, puzzle 13") == [("Ann", 4)]
+  expect read("Ann\nBen, puzzle 64") fails :bad_line(2, :too_hard(5))
+  expect read("Ann, {each(1, 2, 4)}, puzzle 6") fails :bad_line(1, :other_level(3))
+}
+
+// Puzzle 15 is at level 3, and has the same pattern as puzzle 18, at level 2.
+test "two pupils can't keep the same puzzle, or the same pattern" {
+  expect read("Cy\n\nAnn, puzzle 15\nDi, puzzle 6\n\nBen, puzzle {each(15, 18)}") fails :bad_line(
+    6,
+    :same_pattern(3),
+  )
+}
+
+test "the first bad line is reported, whatever is wrong with the later ones" {
+  expect read("Ann, puzzle 64\nBen, 9") fails :bad_line(1, :too_hard(5))
+  expect read("Ann, 9\nBen, puzzle 64") fails :bad_line(1, :bad_level)
+}
+
 test "no file makes it panic, or give a name with spaces around it" (file: List<u8>) {
-  pupils = parse(file, usual_level: 1) catch _ { return }
+  pupils = parse(file, usual_level: 1, start) catch _ { return }
   expect pupils.all(pupil => not pupil.name.is_empty() and unicode.trim(pupil.name) == pupil.name)
 }

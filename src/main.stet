@@ -41,7 +41,8 @@ data Options {
   seed: u64?,  // the number in a puzzle's footer, to make it again
   // from 1 to 4: find a puzzle whose key stars this many objects (ten objects at most)
   level: Level?,
-  // a list of up to 40 pupils, with a line such as "Ann" or "Ann, 2" for each (ten objects at most)
+  // a list of up to 40 pupils, with a line such as "Ann" or "Ann, 2" for each (ten objects at
+  // most). End a line as in "Ann, puzzle 42" for that pupil to keep the puzzle with that number.
   class: cli.File?,
 }
 
@@ -87,15 +88,15 @@ fn save_puzzle(recipe: Recipe, has_second_hint: Bool, folder: Path) {
   Stdout.write(system.raw_name_bytes("{key_path}\n{sheet_path}\n"))
 }
 
-fn read_pupils(list: Path, usual_level: Level) -> List<Pupil> {
+fn read_pupils(list: Path, usual_level: Level, start: Recipe) -> List<Pupil> {
   file = io.read(list) catch e { fail cli.invalid("envy", "{e}") }
-  class_list.parse(file, usual_level) catch problem {
+  class_list.parse(file, usual_level, start) catch problem {
     fail cli.invalid("envy", "{list}: {problem}")
   }
 }
 
 fn save_class(list: cli.File, usual_level: Level, start: Recipe, folder: Path) {
-  pupils = read_pupils(list.path(), usual_level)
+  pupils = read_pupils(list.path(), usual_level, start)
   set = class_set.assign(pupils, start) catch class_set.NoneLeft { pupil } {
     name = system.unquoted_line(pupil.name)
     fail cli.invalid(

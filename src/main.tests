@@ -486,3 +486,90 @@ test "it prints a class's real paths, even if the list's name isn't UTF-8" with 
       .starts_with(concat(["Zoë: level 1, puzzle 7\nout/", stem, "-3x7-5-marks.svg\n"]))
   })
 }
+
+test "a pupil with a puzzle number keeps that puzzle, in their place in the list" with scenarios {
+  with_tool(() => {
+    write_file("lists/7b.txt", "Ann, puzzle 900000\nOkafor, Jo, 3, puzzle 6\nBen\n")
+    pupils: List<Text> = [
+      "Ann: level 1, puzzle 900000",
+      "Okafor, Jo: level 3, puzzle 6",
+      "Ben: level 1, puzzle 7",
+    ]
+    expect run_command("out --class lists/7b.txt --seed 5")
+      == success(pupils + class_paths("out/7b-3x7-5"))
+  })
+}
+
+test "--level doesn't apply to a pupil with a puzzle number" with scenarios {
+  with_tool(() => {
+    write_file("7c.txt", "Di\r\n  Okafor, Sam ,  Puzzle  013 \r\n\r\nLee,puzzle 7\r\nMo, 3\r\n")
+    pupils: List<Text> = [
+      "Di: level 2, puzzle 20",
+      "Okafor, Sam: level 4, puzzle 13",
+      "Lee: level 1, puzzle 7",
+      "Mo: level 3, puzzle 22",
+    ]
+
+    expect run_command("out --class 7c.txt --level 2 --seed 20")
+      == success(pupils + class_paths("out/7c-3x7-20"))
+  })
+}
+
+test "a kept puzzle is made at the run's size" with scenarios {
+  with_tool(() => {
+    write_file("five.txt", "Ann, 4\nBen, puzzle 5\nCy, 3\n")
+    pupils: List<Text> = [
+      "Ann: level 4, puzzle 1",
+      "Ben: level 2, puzzle 5",
+      "Cy: level 3, puzzle 3",
+    ]
+    expect run_command("out --class five.txt --siblings 5 --seed 1")
+      == success(pupils + class_paths("out/five-5x10-1"))
+  })
+}
+
+test "a name may mention a puzzle, and the longest name may have the largest number"
+    with scenarios {
+  longest = "W".repeat(30)
+  with_tool(() => {
+    write_file("names.txt", "Jo Puzzle 7\nAnn, puzzle\n{longest}, puzzle 18446744073709551615\n")
+    pupils: List<Text> = [
+      "Jo Puzzle 7: level 1, puzzle 7",
+      "Ann, puzzle: level 1, puzzle 8",
+      "{longest}: level 3, puzzle 18446744073709551615",
+    ]
+
+    expect run_command("out --class names.txt --seed 5")
+      == success(pupils + class_paths("out/names-3x7-5"))
+  })
+}
+
+test "refuses a puzzle that can't be kept, and saves nothing" with scenarios {
+  (list, message) = each(
+    (
+      "Ann\n\nBen, 2, puzzle 6\n",
+      "line 3: that puzzle is at level 3, which isn't the line's level",
+    ),
+    ("Ann\nBen, puzzle 64\n", "line 2: that puzzle is at level 5, and a level must be from 1 to 4"),
+    (
+      "Ann, puzzle 18446744073709551616\nBen\n",
+      "line 1: a puzzle's number can't be above 18446744073709551615",
+    ),
+    (
+      "Ann, puzzle 15\nBen, puzzle 18\n",
+      "line 2: that puzzle has the same answer as the one on line 1, so it could be copied",
+    ),
+  )
+
+  with_tool(() => {
+    write_file("bad.txt", list)
+    expect run_command("out --class bad.txt --seed 5") == refusal("\"bad.txt\": {message}")
+    expect not was_made("out")
+  })
+}
+
+test "the help shows how to keep a puzzle" with scenarios {
+  with_tool(() => {
+    expect run_command("--help").stdout.contains(`"Ann, puzzle 42"`)
+  })
+}
