@@ -544,6 +544,17 @@ test "a name may mention a puzzle, and the longest name may have the largest num
   })
 }
 
+test "copying each pupil's number into the list gives the very same files" with scenarios {
+  with_tool(() => {
+    write_file("7b.txt", "Ann\nBen, 3\nCy, 2\nDi\n")
+    expect run_command("plain --class 7b.txt --seed 5").exit_code == 0
+    write_file("7b.txt", "Ann, puzzle 7\nBen, puzzle 6\nCy, 2, puzzle 5\nDi, puzzle 8\n")
+    expect run_command("kept --class 7b.txt --seed 5 --level 4").exit_code == 0
+    expect class_paths("kept/7b-3x7-5").map(path => saved(path))
+      == class_paths("plain/7b-3x7-5").map(path => saved(path))
+  })
+}
+
 test "refuses a puzzle that can't be kept, and saves nothing" with scenarios {
   (list, message) = each(
     (

@@ -72,13 +72,26 @@ printed = run("year9.csv", listed, "--siblings 4 --level 2 --seed 100")
 assert printed.splitlines()[40:] == [
     f"out/year9-4x9-100-{file}" for file in ("marks.svg", "keys.html", "sheets.html")
 ]
-assert check(year9, 4, 9, printed) == [
+seeds = check(year9, 4, 9, printed)
+assert seeds == [
     114, 118, 100, 105, 101, 106, 107, 109, 113, 102, 120, 124, 125, 131,
     103, 138, 141, 146, 150, 108, 165, 166, 170, 176, 110, 183, 187, 188,
     192, 111, 205, 218, 220, 231, 112, 232, 235, 236, 238, 116,
 ]
 
+# The first pupil moves down a level, and the others keep their puzzles. The candidates of the new
+# level begin with the ones that pupils further down are holding.
+moved = [(year9[0][0], 3)] + year9[1:]
+listed = [f"{moved[0][0]}, 3"]
+listed += [f"{name}, puzzle {seed}" for (name, _), seed in zip(moved[1:], seeds[1:])]
+printed = run("year9.csv", listed, "--siblings 4 --level 2 --seed 100")
+assert check(moved, 4, 9, printed)[1:] == seeds[1:]
+
 # The largest puzzles, with the longest numbers.
 largest = [(f"<Pupil> & {n}", n % 4 + 1) for n in range(40)]
 listed = [f"{name}, {level}" for name, level in largest]
-check(largest, 5, 10, run("largest.txt", listed, f"--siblings 5 --seed {2**64 - 2000}"))
+seeds = check(largest, 5, 10, run("largest.txt", listed, f"--siblings 5 --seed {2**64 - 2000}"))
+
+# All of them keep their puzzles, though none is a candidate now.
+listed = [f"{line}, Puzzle {seed}" for line, seed in zip(listed, seeds)]
+assert check(largest, 5, 10, run("largest.txt", listed, "--siblings 5 --seed 1")) == seeds
