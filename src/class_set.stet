@@ -41,6 +41,10 @@ pub type ClassSet { pub readonly start: Recipe, pub readonly assignments: List<A
     }
   }
 
+spec fn is_kept(pattern: List<Int>, pupils: [Pupil]) -> Bool {
+  any pupil in pupils { pupil.kept is some(kept) and kept.puzzle.answer == pattern }
+}
+
 pub data NoneLeft { pupil: Pupil }
 
 // In list order, each pupil who doesn't keep a puzzle gets the first candidate of their level whose
@@ -54,7 +58,42 @@ pub fn assign(pupils: [Pupil], start: Recipe) -> ClassSet {
   // Kept patterns are taken from the start, or a pupil higher in the list could be given one.
   var taken = pupils.filter_map(pupil => pupil.kept_pattern())
   var search = Candidates.new(start), assignments = List<Assignment>()
-  for pupil in pupils {
+  for at, pupil in pupils {
+    invariant assignments.size == at
+    invariant every done, given in assignments {
+      given.pupil == pupils[done] and taken.has(given.exercise.puzzle.answer)
+    }
+
+    invariant every keeper in pupils {
+      if keeper.kept is some(kept) { taken.has(kept.puzzle.answer) }
+    }
+
+    // Nobody has a pattern that's kept further down the list.
+    invariant every later in at..pupils.size {
+      if pupils[later].kept is some(kept) {
+        every given in assignments { given.exercise.puzzle.answer != kept.puzzle.answer }
+      }
+    }
+
+    // A candidate is only passed over for a pattern that somebody really has.
+    invariant every pattern in taken {
+      is_kept(pattern, pupils)
+        or any given in assignments { given.exercise.puzzle.answer == pattern }
+    }
+
+    invariant every done, given in assignments {
+      every other: Exercise {
+        if given.pupil.kept is none
+            and is_candidate(other, start)
+            and other.puzzle.level() == given.pupil.level
+            and other.recipe.seed < given.exercise.recipe.seed {
+          is_kept(other.puzzle.answer, pupils) or any earlier in 0..done {
+            assignments[earlier].exercise.puzzle.answer == other.puzzle.answer
+          }
+        }
+      }
+    }
+
     exercise = pupil.kept else search.first(pupil.level, taken) else fail NoneLeft { pupil }
     taken.push(exercise.puzzle.answer)
     assignments.push(Assignment { pupil, exercise })
