@@ -68,6 +68,26 @@ is left. Small puzzles have few patterns and seldom reach the high levels, so th
 A class of 40 takes under a second at the default size, and up to 15 seconds or so with ten objects.
 Finding that no candidate is left can take half a minute or more.
 
+### Keeping a puzzle
+
+Changing one line of a list can change other pupils' puzzles too. To let a pupil keep theirs, copy the
+number from their footer. End their line with a comma, `puzzle` or `Puzzle`, a space and the number.
+
+    Ann, puzzle 900000
+    Okafor, Jo, 3, puzzle 6
+    Ben
+
+That pupil gets the puzzle that this seed makes, even if it isn't a candidate. It's made at the run's
+size, so use the same `--siblings` and `--objects` as before. Their level is the puzzle's own, whatever
+`--level` says. Its pattern is set aside first, so no other pupil gets it, wherever they are in the list.
+
+The run exits with 2, names the line and saves nothing if:
+
+- the number is too large to be a seed;
+- the puzzle's level is above 4, or isn't the one on the line;
+- an earlier line keeps a puzzle with the same pattern, which would let one pupil copy the other.
+  Numbers that are all copied from one class set never clash.
+
 ## What's proved
 
 The tuner only proposes values. They're checked on every run, by a search that's proved to miss no
@@ -88,9 +108,13 @@ These are proved of levels and class sets:
 
 - A level is exactly how many objects go to a sibling who values them less than somebody else does.
 - The search returns the first candidate that will do, and only comes back empty if none will.
-- A set has the pupils that were read from the list, in order. Each has the first candidate of their
-  level whose answer no earlier pupil has, so no two have the same answer. That different answers
-  show as different stickers is only tested.
+- A set has the pupils that were read from the list, in order, and no two have the same answer. That
+  different answers show as different stickers is only tested.
+- If a puzzle number is found on an accepted line, its pupil has the puzzle that this seed makes at the
+  run's size, and that puzzle's level. A set never gives them another. Finding the number, and which
+  lines are refused, are only tested.
+- Every other pupil has the first candidate of their level whose answer isn't an earlier pupil's, or
+  one that's kept anywhere in the list.
 - The same sizes and seed always make the same people, objects and puzzle. That the footer prints
   them is only tested.
 
@@ -125,8 +149,10 @@ do they show that a run finishes, or that it can't panic.
   A script prints them with Chromium, if it's installed. No other browser has been tried.
 - That a class list is read by its rules, and that what should be refused is, with nothing saved.
 - That the saved pages agree. A script reads the numbers off a sheet of every size, solves it another
-  way, and compares the hint and the key. Another does so for two classes of 40, and compares each
-  pupil's second hint, key and marking row.
+  way, and compares the hint and the key. Another does so for classes of 40, with and without puzzle
+  numbers, and compares each pupil's second hint, key and marking row.
+- That a list with no puzzle numbers gives the same files as before, and that copying each pupil's
+  number into a list changes none of its files.
 - That the tuner finds a puzzle at every size. It keeps trying until it does.
 - That nothing is worth under 2 points, and that no two siblings nearly agree.
 - That a seed makes the same pages again, and that seed 1 still makes the puzzles that earlier
