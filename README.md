@@ -111,8 +111,8 @@ These are proved of levels and class sets:
 - A set has the pupils that were read from the list, in order, and no two have the same answer. That
   different answers show as different stickers is only tested.
 - If a puzzle number is found on an accepted line, its pupil has the puzzle that this seed makes at the
-  run's size, and that puzzle's level. A set never gives them another. Finding the number, and which
-  lines are refused, are only tested.
+  run's size, and that puzzle's level. A set never gives them another. Finding the lines and their
+  numbers, and which lines are refused, are only tested.
 - Every other pupil has the first candidate of their level whose answer isn't an earlier pupil's, or
   one that's kept anywhere in the list.
 - The same sizes and seed always make the same people, objects and puzzle. That the footer prints

@@ -11,13 +11,16 @@ pub data Pupil { name: Text, level: Level, kept: Exercise? = none }
 
 pub fn Pupil.kept_pattern(self) -> List<Int>? { @kept?.puzzle.answer }
 
-// Whether every kept puzzle is at its pupil's level, and no two have the same pattern.
-pub spec fn can_all_keep(pupils: [Pupil]) -> Bool {
+// Whether every kept puzzle is at the run's size and its pupil's level, and no two have the same
+// pattern.
+pub spec fn can_all_keep(pupils: [Pupil], start: Recipe) -> Bool {
   every later, pupil in pupils {
     if pupil.kept is some(kept) {
-      kept.puzzle.level() == pupil.level and every earlier in 0..later {
-        if pupils[earlier].kept is some(other) { other.puzzle.answer != kept.puzzle.answer }
-      }
+      kept.recipe.is_same_size(start)
+        and kept.puzzle.level() == pupil.level
+        and every earlier in 0..later {
+          if pupils[earlier].kept is some(other) { other.puzzle.answer != kept.puzzle.answer }
+        }
     }
   }
 }
@@ -61,7 +64,7 @@ Problem is Shown {
 // A pupil whose line has no level or puzzle number gets `usual_level`. Numbered puzzles are made at
 // the size of `start`, each as its line is read, so that the first bad line is the one reported.
 pub fn parse(file: [u8], usual_level: Level, start: Recipe) -> List<Pupil> {
-  claim if succeeds { 1 <= result.size <= 40 and can_all_keep(result) }
+  claim if succeeds { 1 <= result.size <= 40 and can_all_keep(result, start) }
 
   var pupils = List<Pupil>(), line_numbers = List<Int>()
   for at, bytes in (file.strip_prefix("\u{feff}") else file).split('\n').list() {
@@ -93,8 +96,7 @@ fn parse_pupil(line: Str, usual_level: Level, start: Recipe) -> Pupil {
       none => result.kept is none
       some(digits) => result.kept is some(kept)
         and kept.recipe.seed == digits.to_u64()
-        and kept.recipe.family == start.family
-        and kept.recipe.objects == start.objects
+        and kept.recipe.is_same_size(start)
         and kept.puzzle.level() == result.level
     }
   }

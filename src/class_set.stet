@@ -20,7 +20,9 @@ pub type ClassSet { pub readonly start: Recipe, pub readonly assignments: List<A
   claim every given in @assignments { given.exercise.puzzle.level() == given.pupil.level }
   // A pupil with a puzzle number is never given any other puzzle.
   claim every given in @assignments {
-    if given.pupil.kept is some(kept) { given.exercise == kept }
+    if given.pupil.kept is some(kept) {
+      given.exercise == kept and kept.recipe.is_same_size(@start)
+    }
   }
   // Any other has the first candidate of their level whose pattern isn't an earlier pupil's, or one
   // that's kept anywhere in the list.
@@ -50,7 +52,7 @@ pub data NoneLeft { pupil: Pupil }
 // In list order, each pupil who doesn't keep a puzzle gets the first candidate of their level whose
 // pattern is still free.
 pub fn assign(pupils: [Pupil], start: Recipe) -> ClassSet {
-  proved require can_all_keep(pupils)
+  proved require can_all_keep(pupils, start)
   claim if succeeds {
     result.assignments.map(given => given.pupil) == pupils and result.start == start
   }

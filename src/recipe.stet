@@ -30,6 +30,10 @@ fn invent(recipe: Recipe) -> (Household, Puzzle) {
   (house, tuner.invent(family, objects, edit rng))
 }
 
+pub spec fn Recipe.is_same_size(self, other: Recipe) -> Bool {
+  @family == other.family and @objects == other.objects
+}
+
 pub fn Recipe.footer(self) -> Text {
   "Puzzle {@seed} for {@family.siblings} siblings and {@objects} objects"
 }
