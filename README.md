@@ -90,8 +90,8 @@ The run exits with 2, names the line and saves nothing if:
 
 ## What's proved
 
-The tuner only proposes values. They're checked on every run, by a search that's proved to miss no
-envy-free division and to count none twice. So for every puzzle that's accepted:
+The program invents each puzzle's values by trial and error. They're checked on every run, by a search
+that's proved to miss no envy-free division and to count none twice. So for every puzzle that's accepted:
 
 - Each sibling's points add up to 100.
 - The answer gives each object, whole, to exactly one sibling.
@@ -107,34 +107,34 @@ The check never rejects values that keep those rules.
 These are proved of levels and class sets:
 
 - A level is exactly how many objects go to a sibling who values them less than somebody else does.
-- The search returns the first candidate that will do, and only comes back empty if none will.
-- A set has the pupils that were read from the list, in order, and no two have the same answer. That
-  different answers show as different stickers is only tested.
-- If a puzzle number is found on an accepted line, its pupil has the puzzle that this seed makes at the
-  run's size, and that puzzle's level. A set never gives them another. Finding the lines and their
-  numbers, and which lines are refused, are only tested.
-- Every other pupil has the first candidate of their level whose answer isn't an earlier pupil's, or
-  one that's kept anywhere in the list.
-- The same sizes and seed always make the same people, objects and puzzle. That the footer prints
-  them is only tested.
+- The search for a level finds its first candidate whose answer isn't taken, if there is one.
+- A class set keeps its pupils in order, and each has a puzzle of their own level.
+- No two pupils have the same answer. That different answers show as different stickers is only tested.
+- A pupil with a puzzle number has the puzzle that this seed makes at the run's size, and never another.
+- Every other pupil has the first candidate of their level whose answer is free: no earlier pupil has
+  it, and nobody in the list keeps it.
+- In one version of the program, the same sizes and seed always make the same people, objects and
+  puzzle. That they still do after an update is only tested, on a few seeds.
+
+Those rules start from the pupils, levels and numbers that the program has read. Reading them from the
+list and the options is only tested. So is which runs are refused: nothing proves that a class gets
+its set whenever one is possible.
 
 These are proved of the pages:
 
-- A sheet is only drawn from an accepted puzzle's values, and after a key has been drawn for that
-  puzzle with the same names, objects, footer and pupil. If it's given a level for its second hint,
-  that's the puzzle's own.
-- Each of a class's sheets is drawn with a pupil's name and that pupil's own puzzle, footer and level,
-  and the marking list is drawn from the same set.
-- The function that saves a class's files removes the old sheets before it saves anything, and only
-  saves the new sheets once the marks and keys are saved.
+- Every sheet is drawn from an accepted puzzle's values, and has a key that's drawn from the same
+  puzzle, names, objects, footer and pupil. The level for its second hint is that puzzle's own.
+- Each of a class's sheets is drawn from one pupil's name, puzzle, footer and level, and the marking
+  list is drawn from the same set. That every pupil gets just one sheet is only tested.
 - Drawing a sheet never runs the search for the answer.
-- The functions that work out the hint, add up the key's totals and choose its stars are right.
+- The hint, each pile's totals, and whether an object deserves a star are worked out correctly.
+- The step that saves a class's files removes the old sheets first, and only saves the new ones once the
+  marks and keys are saved.
+- Nothing goes to standard output until the last page is saved, so a closed pipe can't cost a page.
 
-It's also proved that no page is saved after anything has gone to standard output, so a closed pipe
-can't cost a page.
-
-The proofs say nothing about the SVG that shows the numbers, or about what ends up on the disk. Nor
-do they show that a run finishes, or that it can't panic.
+The proofs don't cover what a page shows, or what ends up in each file. So it's only tested that the
+right numbers, stars and footer are printed, and that a sheet doesn't show its answer. Nor is it proved
+that a run finishes, or that it can't crash.
 
 ## What's only tested
 
@@ -153,7 +153,7 @@ do they show that a run finishes, or that it can't panic.
   numbers, and compares each pupil's second hint, key and marking row.
 - That a list with no puzzle numbers gives the same files as before, and that copying each pupil's
   number into a list changes none of its files.
-- That the tuner finds a puzzle at every size. It keeps trying until it does.
+- That the program finds a puzzle at every size. It keeps trying until it does.
 - That nothing is worth under 2 points, and that no two siblings nearly agree.
 - That a seed makes the same pages again, and that seed 1 still makes the puzzles that earlier
   versions did, up to ten objects.
