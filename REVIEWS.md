@@ -46,3 +46,58 @@ warning unless one is quoted.
 4. **A list whose lines end in just a carriage return, as in an old Mac export, is one line.** Ann, Ben
    and Cy become one pupil, with one sheet. A class of the usual size is refused, but the message is
    "line 1: a name must have 1 to 30 characters".
+
+## 2027-01-09, second review, at e294fb9
+
+This one looked where the first didn't. It found one cosmetic bug, which needs a name that no real
+pupil has. No wrong puzzle or key was noticed, and no panic. The first review's findings are still open.
+
+### What was tried
+- About 35 odd command lines: bad, huge and repeated numbers, and odd folders and list paths.
+- 210 seeds, ten at each size, against a build of the first finished version (be18ce3). All have the
+  same people, objects, points and key today, including those with eleven or twelve objects.
+- 994 timed puzzles with eleven or twelve objects. The slowest took 16 seconds.
+- How many pupils fit at each level at ten small sizes, and 80 mixed classes in both orders.
+- The patterns of 60 classes of 30. No card's position favors a color.
+- 38 names, looked at in Chromium: right-to-left, mixed directions, stacked accents and invisible
+  characters. Sheets and keys of four sizes were looked at too.
+- Saving again over private, linked and hard-linked files, with a file size limit that stops each of
+  the three files in turn, and in a locked folder. No sheets were left beside the wrong keys.
+- Lists of up to 40 MB, two lists joined together, and the program's own output as a list.
+
+### Bugs
+1. **A name with stacked accents is drawn over other pupils' names.** This is very minor.
+   - Input: `python3 -c 'print("Ann\nBen\nCy\nZ" + "\u0301\u0308\u0303" * 8 + "oe")' > l.txt`, then
+     `envy out --class l.txt --seed 5`. This is the "glitch text" that people paste as a joke.
+   - Right answer: the name stays in its own row of the marking list. It has three characters as a
+     reader sees them, so it's allowed, and rule 9 in NOTES.md says that nothing overlaps.
+   - What it did: in Chromium, the accents run up through the first letters of Cy, Ben and Ann.
+
+### For the owner to decide
+These follow the rules as written, but could hurt a teacher. The examples use `--seed 5` unless they
+give another, and give no warning unless one is quoted.
+
+1. **The program itself can lead a teacher to change a kept puzzle's size,** which makes it another
+   puzzle (the first review's second case). The new key is then wrong for the sheet that's held.
+   - Its advice does. With `--siblings 2 --objects 5`, the lines `Ann, puzzle 5` and `Ben, 4` are refused
+     with "try more objects". With six objects the run succeeds and prints `puzzle 5` for Ann, but
+     that's a different puzzle, at level 3 where hers is at level 1.
+   - So do its defaults. `--siblings 5 --seed 3` makes puzzle 3 with eleven objects. `Ann, puzzle 3` with
+     the same `--siblings 5` gets one with ten, and no class set can keep the one that she holds.
+2. **One class's files can replace another's,** if both use the same folder, size and `--seed`. Lists
+   named `Year 7.1` and `Year 7.2`, with no extension, both save `Year 7-3x7-5-marks.svg` and so on.
+   `a/list.txt` and `b/list.txt` clash too. The first set can be made again from its list.
+3. **A class can be refused just for its order.** This is the gap that README.md names. With
+   `--siblings 2`, ten pupils each at levels 1, 2 and 3, in that order, get "no level 3 puzzle is
+   left". The same list upside down gets its set. Over 20 seeds, the first order was refused 18 times
+   and the second never. The default size wasn't affected. Should the message suggest putting the
+   highest levels first, which wouldn't change any kept puzzle?
+4. **With two siblings, copying nearly works.** No two patterns are the same, but a class of 30 at the
+   usual six objects has about 40 pairs of pupils whose answers differ in just one sticker. With three
+   siblings it has 1 to 6 such pairs.
+5. **Running again makes private sheets readable.** After `chmod 600` on a class's three files, a second
+   run keeps that mode on the marks and keys, but the sheets go back to 644. They hold no answers, but
+   do have each pupil's name and, in the second hint, their level.
+6. **A line that looks blank can be a pupil.** One with just U+200B gets a nameless sheet, and moves
+   later pupils of that level to other puzzles. So does a byte-order mark on a blank line in the middle
+   of the file, as when two lists are joined.
