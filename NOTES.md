@@ -1,9 +1,7 @@
 # Notes
 
 ## Open questions about the spec
-- **May two pupils keep puzzles that have the same pattern, or the very same puzzle?** The ticket
-  allows any seed and doesn't list this among its bad lines. But rule 12 forbids it, and rule 15
-  forbids giving either pupil another puzzle. So the list is refused, and both lines are named.
+None.
 
 ## Rules that must always hold
 1. The answer gives every object, whole, to exactly one sibling.
