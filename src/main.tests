@@ -584,3 +584,22 @@ test "the help shows how to keep a puzzle" with scenarios {
     expect run_command("--help").stdout.contains(`"Ann, puzzle 42"`)
   })
 }
+
+test "if a pupil keeps a puzzle, running out of others doesn't call for more objects"
+    with scenarios {
+  with_tool(() => {
+    write_file("kept.txt", "Ann, puzzle 5\nBen, 4\n")
+    expect run_command("out --class kept.txt --siblings 2 --objects 5 --seed 5")
+      == refusal("no level 4 puzzle is left for Ben; try another level, or another seed")
+  })
+}
+
+test "with five siblings, a puzzle number needs --objects" with scenarios {
+  with_tool(() => {
+    write_file("five.txt", "Ann, 4\nBen, puzzle 5\nCy, 3\n")
+    advice = "give --objects as the pupil's footer does; a puzzle with over 10 can't be kept"
+    expect run_command("out --class five.txt --siblings 5 --seed 1")
+      == refusal("\"five.txt\": line 2: that number doesn't tell the puzzle's size, so {advice}")
+    expect not was_made("out")
+  })
+}
