@@ -603,3 +603,36 @@ test "with five siblings, a puzzle number needs --objects" with scenarios {
     expect not was_made("out")
   })
 }
+
+test "with the options that made a pupil's sheet, their number gives that puzzle or is refused"
+    with scenarios {
+  family = each(Family.all)
+  (search, list_search) = each(("", ""), ("", " --level 2"), (" --level 1", ""))
+  size = "--siblings {family.siblings}{each("", " --objects {family.fewest_objects}")}"
+  with_tool(() => {
+    held = saved(run_command("held {size}{search} --seed 1").stdout.lines()[1])
+    footer = held.split_text(">Puzzle ")[1].cut('<').0
+    write_file("7b.txt", "Ann, puzzle {footer.cut(' ').0}\n")
+
+    result = run_command("out --class 7b.txt {size}{list_search}")
+    if result.exit_code == 2 {
+      expect size == "--siblings 5" and result.stderr.contains("give --objects")
+    } else {
+      sheets = saved(result.stdout.lines()[3])
+      expect sheets.contains(">Puzzle {footer}<") and read_sheet(sheets) == read_sheet(held)
+    }
+  })
+}
+
+// With the largest seed there's just one candidate, and three objects never reach level 4.
+test "more objects are suggested just when nobody keeps a puzzle, wherever they're listed"
+    with scenarios {
+  above = each("", "Ann, puzzle 1\n")
+  below = each("", "Cy, puzzle 2\n")
+  with_tool(() => {
+    write_file("7b.txt", "{above}Ben, 4\n{below}")
+    result = run_command("out --class 7b.txt --siblings 2 --objects 3 --seed {u64.max_value()}")
+    expect result.exit_code == 2 and result.stderr.contains("is left for Ben")
+    expect result.stderr.contains("objects") == (above.is_empty() and below.is_empty())
+  })
+}
