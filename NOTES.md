@@ -26,6 +26,8 @@ None.
     changed and a run fails part way.
 15. A pupil with a puzzle number is never given any other puzzle. They get the one that this seed
     makes at the run's size, at its own level, or else the list is refused.
+16. The program never leads a teacher to change a kept puzzle's size. It doesn't suggest more objects
+    for a list that keeps one, or guess the size where a class's default isn't a single puzzle's.
 
 ## Other rules
 - Every object is worth at least 2 points to everybody.

@@ -64,7 +64,8 @@ files, replacing any that have these names, and then prints each pupil's puzzle 
 
 Both options allow ten objects at most, so five siblings then get ten by default. They exit with 2,
 and save nothing, for more objects, a bad level, a list that's unreadable or wrong, or if no candidate
-is left. Small puzzles have few patterns and seldom reach the high levels, so then try more objects.
+is left. Small puzzles have few patterns and seldom reach the high levels, so then try more objects,
+unless somebody keeps a puzzle.
 A class of 40 takes under a second at the default size, and up to 15 seconds or so with ten objects.
 Finding that no candidate is left can take half a minute or more.
 
@@ -81,8 +82,17 @@ That pupil gets the puzzle that this seed makes, even if it isn't a candidate. I
 size, so use the same `--siblings` and `--objects` as before. Their level is the puzzle's own, whatever
 `--level` says. Its pattern is set aside first, so no other pupil gets it, wherever they are in the list.
 
+There are two limits:
+
+- **A number can't tell its size.** At another size it's another puzzle, and its key is wrong for the
+  sheet that the pupil holds. So if no candidate is left for somebody else, try another level or
+  another seed, and not more objects.
+- **A puzzle with over ten objects can't be kept,** since a class set has ten at most. That includes
+  the ones that `--siblings 5` makes by itself, which have eleven.
+
 The run exits with 2, names the line and saves nothing if:
 
+- there are five siblings and no `--objects`. Give it as the pupil's footer does;
 - the number is too large to be a seed;
 - the puzzle's level is above 4, or isn't the one on the line;
 - an earlier line keeps a puzzle with the same pattern, which would let one pupil copy the other.

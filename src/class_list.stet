@@ -30,6 +30,7 @@ pub type Fault =
   | bad_level
   | bad_name
   | too_many
+  | unknown_size
   | bad_seed
   | too_hard(level: Int)
   | other_level(level: Level)
@@ -41,6 +42,7 @@ fn Fault.message(self) -> LogLine {
     :bad_level => "a level must be from 1 to 4"
     :bad_name => "a name must have 1 to 30 characters"
     :too_many => "a class has 40 pupils at most"
+    :unknown_size => "that number doesn't tell the puzzle's size, so give --objects as the pupil's footer does; a puzzle with over 10 can't be kept"
     :bad_seed => "a puzzle's number can't be above {u64.max_value()}"
     :too_hard(level) => "that puzzle is at level {level}, and a level must be from 1 to 4"
     :other_level(level) => "that puzzle is at level {level}, which isn't the line's level"
@@ -63,15 +65,19 @@ Problem is Shown {
 
 // A pupil whose line has no level or puzzle number gets `usual_level`. Numbered puzzles are made at
 // the size of `start`, each as its line is read, so that the first bad line is the one reported.
-pub fn parse(file: [u8], usual_level: Level, start: Recipe) -> List<Pupil> {
+// Unless `is_size_known`, pupils may hold puzzles of another size, so no line may have a number.
+pub fn parse(file: [u8], usual_level: Level, start: Recipe, is_size_known: Bool) -> List<Pupil> {
   claim if succeeds { 1 <= result.size <= 40 and can_all_keep(result, start) }
+  claim if succeeds and not is_size_known {
+    every pupil in result { pupil.kept is none }
+  }
 
   var pupils = List<Pupil>(), line_numbers = List<Int>()
   for at, bytes in (file.strip_prefix("\u{feff}") else file).split('\n').list() {
     line = unicode.trim(bytes.utf8() else fail Problem.bad_line(at + 1, :not_utf8))
     if line.is_empty() { continue }
     if pupils.size == most_pupils { fail Problem.bad_line(at + 1, :too_many) }
-    pupil = parse_pupil(line, usual_level, start) catch fault {
+    pupil = parse_pupil(line, usual_level, start, is_size_known) catch fault {
       fail Problem.bad_line(at + 1, fault)
     }
 
@@ -89,12 +95,13 @@ pub fn parse(file: [u8], usual_level: Level, start: Recipe) -> List<Pupil> {
   pupils
 }
 
-fn parse_pupil(line: Str, usual_level: Level, start: Recipe) -> Pupil {
+fn parse_pupil(line: Str, usual_level: Level, start: Recipe, is_size_known: Bool) -> Pupil {
   // A pupil keeps a puzzle just when their line has a number. It's that seed's, at the run's size.
   claim if succeeds {
     match cut_puzzle(line).1 {
       none => result.kept is none
-      some(digits) => result.kept is some(kept)
+      some(digits) => is_size_known
+        and result.kept is some(kept)
         and kept.recipe.seed == digits.to_u64()
         and kept.recipe.is_same_size(start)
         and kept.puzzle.level() == result.level
@@ -107,6 +114,7 @@ fn parse_pupil(line: Str, usual_level: Level, start: Recipe) -> Pupil {
   written_level = level_digits.map(digits => parse_level(digits))
   number = seed_digits else return Pupil { name, level: written_level else usual_level }
 
+  if not is_size_known { fail Fault.unknown_size }
   kept = Recipe { ..start, seed: number.to_u64() else fail Fault.bad_seed }.make()
   stars = kept.puzzle.level()
   level = Level.of(stars) else fail Fault.too_hard(stars)

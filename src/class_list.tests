@@ -1,7 +1,7 @@
 const start = Recipe { family: :three, objects: 7, seed: 5 }
 
 fn read(file: [u8], usual_level: Level = 1) -> List<(Text, Int)> {
-  parse(file, usual_level, start).map(pupil => (pupil.name, Int(pupil.level)))
+  parse(file, usual_level, start, is_size_known: true).map(pupil => (pupil.name, Int(pupil.level)))
 }
 
 test "ignores blank lines, spaces, Windows line ends and a byte-order mark" {
@@ -52,7 +52,7 @@ test "a line that isn't UTF-8 is named" {
 
 // Each pupil's name, level and puzzle number, where lines with neither are at level 2.
 fn read_kept(file: [u8]) -> List<(Text, Int, u64?)> {
-  parse(file, usual_level: 2, start)
+  parse(file, usual_level: 2, start, is_size_known: true)
     .map(pupil => (pupil.name, Int(pupil.level), pupil.kept?.recipe.seed))
 }
 
@@ -128,6 +128,6 @@ test "the first bad line is reported, whatever is wrong with the later ones" {
 }
 
 test "no file makes it panic, or give a name with spaces around it" (file: List<u8>) {
-  pupils = parse(file, usual_level: 1, start) catch _ { return }
+  pupils = parse(file, usual_level: 1, start, is_size_known: true) catch _ { return }
   expect pupils.all(pupil => not pupil.name.is_empty() and unicode.trim(pupil.name) == pupil.name)
 }

@@ -88,20 +88,27 @@ fn save_puzzle(recipe: Recipe, has_second_hint: Bool, folder: Path) {
   Stdout.write(system.raw_name_bytes("{key_path}\n{sheet_path}\n"))
 }
 
-fn read_pupils(list: Path, usual_level: Level, start: Recipe) -> List<Pupil> {
+fn read_pupils(list: Path, options: Options, start: Recipe) -> List<Pupil> {
+  // Where a class's default size isn't a single puzzle's, a pupil could be holding either.
+  is_size_known = options.objects is not none or start.objects == start.family.usual_objects
+
   file = io.read(list) catch e { fail cli.invalid("envy", "{e}") }
-  class_list.parse(file, usual_level, start) catch problem {
+  class_list.parse(file, usual_level: options.level else 1, start, is_size_known) catch problem {
     fail cli.invalid("envy", "{list}: {problem}")
   }
 }
 
-fn save_class(list: cli.File, usual_level: Level, start: Recipe, folder: Path) {
-  pupils = read_pupils(list.path(), usual_level, start)
+fn save_class(list: cli.File, options: Options, start: Recipe, folder: Path) {
+  pupils = read_pupils(list.path(), options, start)
   set = class_set.assign(pupils, start) catch class_set.NoneLeft { pupil } {
     name = system.unquoted_line(pupil.name)
+
+    // At another size, a kept number would stand for another puzzle.
+    is_any_kept = pupils.any(other => other.kept is not none)
+    change: LogLine = if is_any_kept { "another level" } else { "more objects" }
     fail cli.invalid(
       "envy",
-      "no level {pupil.level} puzzle is left for {name}; try more objects, or another seed",
+      "no level {pupil.level} puzzle is left for {name}; try {change}, or another seed",
     )
   }
 
@@ -119,7 +126,7 @@ fn run(options: Options) {
   start = read_recipe(options)
   folder = options.folder.path()
   if options.class is some(list) {
-    save_class(list, usual_level: options.level else 1, start, folder)
+    save_class(list, options, start, folder)
   } else if options.level is some(level) {
     var search = Candidates.new(start)
     found = search.first(level, taken: []) else fail cli.invalid(

@@ -523,7 +523,7 @@ test "a kept puzzle is made at the run's size" with scenarios {
       "Ben: level 2, puzzle 5",
       "Cy: level 3, puzzle 3",
     ]
-    expect run_command("out --class five.txt --siblings 5 --seed 1")
+    expect run_command("out --class five.txt --siblings 5 --objects 10 --seed 1")
       == success(pupils + class_paths("out/five-5x10-1"))
   })
 }

@@ -94,4 +94,4 @@ seeds = check(largest, 5, 10, run("largest.txt", listed, f"--siblings 5 --seed {
 
 # All of them keep their puzzles, though none is a candidate now.
 listed = [f"{line}, Puzzle {seed}" for line, seed in zip(listed, seeds)]
-assert check(largest, 5, 10, run("largest.txt", listed, "--siblings 5 --seed 1")) == seeds
+assert check(largest, 5, 10, run("largest.txt", listed, "--siblings 5 --objects 10 --seed 1")) == seeds
