@@ -636,3 +636,20 @@ test "more objects are suggested just when nobody keeps a puzzle, wherever they'
     expect result.stderr.contains("objects") == (above.is_empty() and below.is_empty())
   })
 }
+
+test "a slightly wrong puzzle number is refused, and the message shows the right form"
+    with scenarios {
+  (list, line) = each(
+    ("Ben\nAnn, puzzle 6, 2\n", 2),
+    ("Ann, puzzle6\n", 1),
+    ("Ann, PUZZLE 6\n", 1),
+    ("Jo Puzzle 7\nAnn, puzzle\nCy, puzzle 6\u{200b}\n", 3),
+  )
+
+  with_tool(() => {
+    write_file("bad.txt", list)
+    expect run_command("out --class bad.txt --seed 5")
+      == refusal("\"bad.txt\": line {line}: write a puzzle number as in \"Ann, 2, puzzle 6\"")
+    expect not was_made("out")
+  })
+}
