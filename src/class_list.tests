@@ -95,6 +95,35 @@ test "a puzzle number has to end its line" {
   expect read_kept("Ann, puzzle 6, 3") == [("Ann, puzzle 6", 3, none)]
 }
 
+// What a teacher might type or paste by mistake.
+table Slip  | text: Str {
+  space     | " "
+  tab       | "\t"
+  comma     | ","
+  semicolon | ";"
+  hash      | "#"
+  letter    | "s"
+  accent    | "\u{301}"
+  invisible | "\u{200b}"
+  level     | ", 2 "
+}
+
+test "a line with a comma and then a puzzle number gets that puzzle or is refused" (
+  slips: [Slip?; 4],
+  is_capital: [Bool; 6],
+) {
+  typed = slips.map(slip => Text(slip?.text else ""))
+  var word = ""
+  for at, letter in "puzzle".bytes {
+    word.push_char(Char(if is_capital[at] { letter.upper_ascii() } else { letter }))
+  }
+
+  name = each("Ann", "Okafor, Jo", "Puzzle 7")
+  line = "{name},{typed[0]}{word}{typed[1]}{each(" ", "")}6{typed[2]}{typed[3]}"
+  pupils = read_kept(line) catch :bad_line(1, _) { return }
+  expect pupils.map(pupil => pupil.2) == [6]
+}
+
 test "a puzzle number can be any seed, but no more" {
   expect read_kept("Ann, puzzle 000")[0].2 == 0
   expect read_kept("Ann, puzzle 18446744073709551615") == [("Ann", 3, u64.max_value())]
