@@ -1,7 +1,9 @@
 # Notes
 
 ## Open questions about the spec
-None.
+- **Should `Ann, puzzle, 2` and `Ann, puzzle ７` be refused too?** Either could be a try at keeping a
+  puzzle, but neither leaves a digit from 0 to 9 in the name. So the first is a pupil named
+  `Ann, puzzle` at level 2, and the second, with its full-width digit, is all name.
 
 ## Rules that must always hold
 1. The answer gives every object, whole, to exactly one sibling.
@@ -28,6 +30,7 @@ None.
     makes at the run's size, at its own level, or else the list is refused.
 16. The program never leads a teacher to change a kept puzzle's size. It doesn't suggest more objects
     for a list that keeps one, or guess the size where a class's default isn't a single puzzle's.
+17. A line with a comma and then a puzzle number gets that puzzle or is refused.
 
 ## Other rules
 - Every object is worth at least 2 points to everybody.
@@ -43,8 +46,7 @@ None.
 - A class's files are named after its list, without the list's folder or its last extension.
 - In a list, only 0 to 9 are digits, so `Ann, -1` is all name, and `Ann, 02` is at level 2. Tabs and
   no-break spaces count as spaces.
-- A puzzle number has to end its line, so `Ann, puzzle 6, 3` is a pupil named `Ann, puzzle 6`, at
-  level 3. A line with a number and no name is a bad line, not a blank one.
+- A line with a number and no name is a bad line, not a blank one.
 - If a list has several bad lines, the first is reported.
 - A name's characters are counted as a reader sees them, so é is one, even if the file stores its
   accent separately.

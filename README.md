@@ -46,7 +46,8 @@ second hint that gives the level.
 
 The list is in UTF-8, and has 1 to 40 pupils, one to a line. A name has 1 to 30 characters, and may
 repeat. A line may end in a comma and a level. Otherwise the level is `--level`, or else 1. Blank
-lines, and spaces around names and levels, are ignored.
+lines, and spaces around names and levels, are ignored. Only a comma starts an ending, such as a level
+or a puzzle number. A tab or a semicolon doesn't, so `Ann;2` is all name.
 
     Ann
     Okafor, Jo
@@ -92,6 +93,9 @@ There are two limits:
 
 The run exits with 2, names the line and saves nothing if:
 
+- the number is written in another way, as in `Ann, puzzle6` or `Ann, puzzle 6, 2`. Once a line's
+  proper endings are taken off, its name can't have a comma, later `puzzle` in any capitals, and later
+  still a digit. `Jo Puzzle 7` and `Ann, puzzle` are names;
 - there are five siblings and no `--objects`. Give it as the pupil's footer does;
 - the number is too large to be a seed;
 - the puzzle's level is above 4, or isn't the one on the line;

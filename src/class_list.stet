@@ -30,6 +30,7 @@ pub type Fault =
   | bad_level
   | bad_name
   | too_many
+  | stray_number
   | unknown_size
   | bad_seed
   | too_hard(level: Int)
@@ -42,6 +43,7 @@ fn Fault.message(self) -> LogLine {
     :bad_level => "a level must be from 1 to 4"
     :bad_name => "a name must have 1 to 30 characters"
     :too_many => "a class has 40 pupils at most"
+    :stray_number => "write a puzzle number as in \"Ann, 2, puzzle 6\""
     :unknown_size => "that number doesn't tell the puzzle's size, so give --objects as the pupil's footer does; a puzzle with over 10 can't be kept"
     :bad_seed => "a puzzle's number can't be above {u64.max_value()}"
     :too_hard(level) => "that puzzle is at level {level}, and a level must be from 1 to 4"
@@ -110,6 +112,7 @@ fn parse_pupil(line: Str, usual_level: Level, start: Recipe, is_size_known: Bool
 
   (rest, seed_digits) = cut_puzzle(line)
   (name, level_digits) = cut_level(rest)
+  if has_stray_number(name) { fail Fault.stray_number }
   if not 1 <= unicode.grapheme_count(name) <= longest_name { fail Fault.bad_name }
   written_level = level_digits.map(digits => parse_level(digits))
   number = seed_digits else return Pupil { name, level: written_level else usual_level }
@@ -141,6 +144,14 @@ fn cut_level(line: Str) -> (Str, Str?) {
   digits = unicode.trim(after)
   if not is_number(digits) { return (line, none) }
   (unicode.trim(before), digits)
+}
+
+// Whether a name has a comma, later "puzzle" in any capitals, and later still a digit. Its pupil
+// was surely meant to keep a puzzle, and mustn't be given another.
+fn has_stray_number(name: Str) -> Bool {
+  after_comma = (name.cut(',').1 else return false).lower_ascii()
+  after_word = after_comma.cut_text("puzzle").1 else return false
+  after_word.bytes.any(byte => byte.is_digit())
 }
 
 fn is_number(word: Str) -> Bool {

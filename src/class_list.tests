@@ -67,15 +67,28 @@ test "a line may end in a puzzle number, whose puzzle sets the level" {
     " , 03 , puzzle 6",
   )
 
-  name = each("Ann", "Okafor, Jo", "Ann,", "3", "puzzle 7", "Ann, puzzle 7", "W".repeat(30))
+  name = each("Ann", "Okafor, Jo", "Ann,", "3", "puzzle 7", "Ann, puzzle", "W".repeat(30))
   expect read_kept("{name}{ending}") == [(Text(name), 3, 6)]
 }
 
-test "anything else is part of the name" {
+test "a name may have a comma, the word puzzle and a digit, except in that order" {
   line = each(
     "Jo Puzzle 7",
     "puzzle 7",
     "Ann, puzzle",
+    "Puzzle, Jo 7",
+    "Jo Puzzle 7, Ann",
+    "Ann, 7 puzzle",
+    "Ann 7, puzzle",
+    "Ann, puzzle ７",
+  )
+
+  expect read_kept(line) == [(Text(line), 2, none)]
+  expect read_kept("{line}, 4") == [(Text(line), 4, none)]
+}
+
+test "what's left of a line after its endings can't have a puzzle number" {
+  line = each(
     "Ann, puzzle7",
     "Ann, PUZZLE 7",
     "Ann, puzzles 7",
@@ -84,15 +97,20 @@ test "anything else is part of the name" {
     "Ann, puzzle 7th",
     "Ann, puzzle -7",
     "Ann, puzzle +7",
-    "Ann, puzzle ７",
     "Ann, puzzle 7,",
+    "Ann, puzzle 6, 3",
+    "Ann, puzzle 7, puzzle 6",
+    "Ann, puzzle 7, Jo",
+    "Ann, 3; puzzle 6",
+    "{"W".repeat(30)}, puzzle6",
   )
 
-  expect read_kept(line) == [(Text(line), 2, none)]
+  expect read(line) fails :bad_line(1, :stray_number)
 }
 
-test "a puzzle number has to end its line" {
-  expect read_kept("Ann, puzzle 6, 3") == [("Ann, puzzle 6", 3, none)]
+test "only a comma starts an ending" {
+  line = each("Ann\t2", "Ann;2", "Ann\tpuzzle 6", "Ann; puzzle 6")
+  expect read_kept(line) == [(Text(line), 2, none)]
 }
 
 // What a teacher might type or paste by mistake.
