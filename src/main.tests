@@ -653,3 +653,24 @@ test "a slightly wrong puzzle number is refused, and the message shows the right
     expect not was_made("out")
   })
 }
+
+test "a spreadsheet's empty cells are ignored" with scenarios {
+  with_tool(() => {
+    write_file(
+      "7d.csv",
+      "Ann,1,puzzle 7\r\nBen,3,\r\nCy,,\r\n,,\r\nDi,,puzzle 13\r\nOkafor, Jo, puzzle 8 , \r\nEd, ,2\r\n",
+    )
+
+    pupils: List<Text> = [
+      "Ann: level 1, puzzle 7",
+      "Ben: level 3, puzzle 6",
+      "Cy: level 1, puzzle 21",
+      "Di: level 4, puzzle 13",
+      "Okafor, Jo: level 1, puzzle 8",
+      "Ed: level 2, puzzle 5",
+    ]
+
+    expect run_command("out --class 7d.csv --seed 5")
+      == success(pupils + class_paths("out/7d-3x7-5"))
+  })
+}
