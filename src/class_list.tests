@@ -142,6 +142,29 @@ test "a line with a comma and then a puzzle number gets that puzzle or is refuse
   expect pupils.map(pupil => pupil.2) == [6]
 }
 
+table Filler | text: Str {
+  comma      | ","
+  space      | " "
+  tab        | "\t"
+  no_break   | "\u{a0}"
+}
+
+test "spare commas and spaces never change a pupil, or make one" (fillers: [List<Filler>; 4]) {
+  spare = fillers.map(run => run.map(filler => Text(filler.text)).join(""))
+  name = each("Ann", "Okafor,, Jo", ",Ann")
+  (endings, level, number) = each(
+    ("", 2, none),
+    (",{spare[0]}4", 4, none),
+    (",{spare[0]}puzzle 6", 3, some(u64(6))),
+    (",{spare[0]}3,{spare[1]}puzzle 6", 3, some(u64(6))),
+  )
+
+  expect read_kept("{spare[2]}\n{name}{endings}{spare[3]}") == [(Text(name), level, number)]
+  if not endings.is_empty() {
+    expect read("{spare[2]}{endings}{spare[3]}") fails :bad_line(1, :bad_name)
+  }
+}
+
 test "a puzzle number can be any seed, but no more" {
   expect read_kept("Ann, puzzle 000")[0].2 == 0
   expect read_kept("Ann, puzzle 18446744073709551615") == [("Ann", 3, u64.max_value())]
