@@ -49,6 +49,10 @@ repeat. A line may end in a comma and a level. Otherwise the level is `--level`,
 lines, and spaces around names and levels, are ignored. Only a comma starts an ending, such as a level
 or a puzzle number. A tab or a semicolon doesn't, so `Ann;2` is all name.
 
+A spreadsheet's empty cells are ignored: any commas and spaces at the end of a line, and any spare ones
+just before an ending. So `Ben,3,` is Ben at level 3, `,,` is blank, and a name never ends in a comma.
+Its other commas stay.
+
     Ann
     Okafor, Jo
     Okafor, Sam, 2

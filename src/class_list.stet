@@ -76,7 +76,7 @@ pub fn parse(file: [u8], usual_level: Level, start: Recipe, is_size_known: Bool)
 
   var pupils = List<Pupil>(), line_numbers = List<Int>()
   for at, bytes in (file.strip_prefix("\u{feff}") else file).split('\n').list() {
-    line = unicode.trim(bytes.utf8() else fail Problem.bad_line(at + 1, :not_utf8))
+    line = trim_cells(bytes.utf8() else fail Problem.bad_line(at + 1, :not_utf8))
     if line.is_empty() { continue }
     if pupils.size == most_pupils { fail Problem.bad_line(at + 1, :too_many) }
     pupil = parse_pupil(line, usual_level, start, is_size_known) catch fault {
@@ -135,7 +135,7 @@ fn cut_puzzle(line: Str) -> (Str, Str?) {
   (before, some(after)) = line.cut_last(',') else return (line, none)
   ["puzzle" | "Puzzle", digits] = unicode.words(after) else return (line, none)
   if not is_number(digits) { return (line, none) }
-  (unicode.trim(before), digits)
+  (trim_cells(before), digits)
 }
 
 // Returns the name, and the digits after the last comma if the line ends that way.
@@ -143,7 +143,12 @@ fn cut_level(line: Str) -> (Str, Str?) {
   (before, some(after)) = line.cut_last(',') else return (line, none)
   digits = unicode.trim(after)
   if not is_number(digits) { return (line, none) }
-  (unicode.trim(before), digits)
+  (trim_cells(before), digits)
+}
+
+// Takes off the spaces around text, and any commas that a spreadsheet's empty cells left after it.
+fn trim_cells(text: Str) -> Str {
+  unicode.trim(unicode.split_suffix_where(text, char => char == ',' or char.is_space()).0)
 }
 
 // Whether a name has a comma, later "puzzle" in any capitals, and later still a digit. Its pupil

@@ -20,7 +20,7 @@ test "ignores blank lines, spaces, Windows line ends and a byte-order mark" {
 }
 
 test "a line is all name unless it ends in a comma and digits" {
-  line = each("Ann,", "Ann 2", "Ann, -1", "Ann, +2", "Ann, 2nd", "Ann, 1 2", "Ann, 2.0", "3", ",")
+  line = each(",Ann", "Ann 2", "Ann, -1", "Ann, +2", "Ann, 2nd", "Ann, 1 2", "Ann, 2.0", "3")
   expect read(line, usual_level: 4) == [(Text(line), 4)]
   expect read("{line}, 2", usual_level: 4) == [(Text(line), 2)]
 }
@@ -36,13 +36,15 @@ test "a name has 1 to 30 characters, however many bytes each takes" {
   letter = each("W", "é", "e\u{301}", "李", "😀")
   expect read("{letter}\n{letter.repeat(30)} , 2") == [(Text(letter), 1), (letter.repeat(30), 2)]
   expect read(letter.repeat(31)) fails :bad_line(1, :bad_name)
-  expect read("Ann\n , 2") fails :bad_line(2, :bad_name)
+  expect read("Ann\n{each(" , 2", ",2,")}") fails :bad_line(2, :bad_name)
 }
 
 test "a class has 1 to 40 pupils" {
   expect read("") fails :no_pupils
   expect read("\u{feff} \r\n\n") fails :no_pupils
+  expect read(",\n, ,") fails :no_pupils
   expect read("Ann\n\n".repeat(40)).size == 40
+  expect read("Ann,\n,\n".repeat(40)).size == 40
   expect read("Ann\n\n".repeat(41)) fails :bad_line(81, :too_many)
 }
 
@@ -63,11 +65,13 @@ test "a line may end in a puzzle number, whose puzzle sets the level" {
     " ,  puzzle   006 \r",
     "\u{a0},\tPuzzle\u{a0}6\t",
     ", puzzle 0000000000000000000000000000006",
+    ", puzzle 6,",
+    ",, puzzle 6",
     ", 3, puzzle 6",
     " , 03 , puzzle 6",
   )
 
-  name = each("Ann", "Okafor, Jo", "Ann,", "3", "puzzle 7", "Ann, puzzle", "W".repeat(30))
+  name = each("Ann", "Okafor, Jo", ",Ann", "3", "puzzle 7", "Ann, puzzle", "W".repeat(30))
   expect read_kept("{name}{ending}") == [(Text(name), 3, 6)]
 }
 
@@ -97,7 +101,6 @@ test "what's left of a line after its endings can't have a puzzle number" {
     "Ann, puzzle 7th",
     "Ann, puzzle -7",
     "Ann, puzzle +7",
-    "Ann, puzzle 7,",
     "Ann, puzzle 6, 3",
     "Ann, puzzle 7, puzzle 6",
     "Ann, puzzle 7, Jo",
@@ -197,7 +200,10 @@ test "the first bad line is reported, whatever is wrong with the later ones" {
   expect read("Ann, 9\nBen, puzzle 64") fails :bad_line(1, :bad_level)
 }
 
-test "no file makes it panic, or give a name with spaces around it" (file: List<u8>) {
+test "no file makes it panic, or give a name with spaces around it or a comma after it" (
+  file: List<u8>,
+) {
   pupils = parse(file, usual_level: 1, start, is_size_known: true) catch _ { return }
   expect pupils.all(pupil => not pupil.name.is_empty() and unicode.trim(pupil.name) == pupil.name)
+  expect pupils.all(pupil => not pupil.name.ends_with(","))
 }
