@@ -674,3 +674,26 @@ test "a spreadsheet's empty cells are ignored" with scenarios {
       == success(pupils + class_paths("out/7d-3x7-5"))
   })
 }
+
+test "a Mac export has a pupil on each line, and its control characters are only printed"
+    with scenarios {
+  with_tool(() => {
+    write_file("mac.txt", "Ann\rBen, 2\rO\u{92}Neil\rA\u{7f}B\r")
+    pupils: List<Text> = [
+      "Ann: level 1, puzzle 7",
+      "Ben: level 2, puzzle 5",
+      "O\u{92}Neil: level 1, puzzle 8",
+      "A\u{7f}B: level 1, puzzle 21",
+    ]
+
+    paths = class_paths("out/mac-3x7-5")
+    expect run_command("out --class mac.txt --seed 5") == success(pupils + paths)
+    for path in paths {
+      expect saved(path).contains("O\u{fffd}Neil<") and saved(path).contains("A\u{fffd}B<")
+    }
+
+    write_file("caps.txt", "Ben\r\rAnn,\r\nCy, PUZZLE6\r")
+    expect run_command("out --class caps.txt --seed 5")
+      == refusal(`"caps.txt": line 4: write a puzzle number as in "Ann, 2, puzzle 6"`)
+  })
+}
