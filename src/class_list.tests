@@ -48,6 +48,30 @@ test "a class has 1 to 40 pupils" {
   expect read("Ann\n\n".repeat(41)) fails :bad_line(81, :too_many)
 }
 
+table LineEnd | text: Str {
+  unix        | "\n"
+  windows     | "\r\n"
+  mac         | "\r"
+}
+
+test "any mix of line ends gives the same pupils and line numbers" (lines: [(Bool, LineEnd); 6]) {
+  var file = "Ann\n", expected: List<(Text, Int)> = [("Ann", 1)]
+  for at, (is_blank, end) in lines {
+    if not is_blank {
+      file.add("Pupil {at}, 2")
+      expected.push(("Pupil {at}", 2))
+    }
+
+    // Without a space between them, these two would be one Windows line end.
+    if file.ends_with("\r") and end is :unix { file.add(" ") }
+    file.add(end.text)
+  }
+
+  expect read(file) == expected
+  expect read("{file}Ben, 9") fails :bad_line(8, :bad_level)
+  expect read(concat([file, [0xeb]])) fails :bad_line(8, :not_utf8)
+}
+
 test "a line that isn't UTF-8 is named" {
   expect read(concat(["Ann\r\n\r\nZo", [0xeb], "\r\n"])) fails :bad_line(3, :not_utf8)
 }

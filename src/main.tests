@@ -697,3 +697,25 @@ test "a Mac export has a pupil on each line, and its control characters are only
       == refusal(`"caps.txt": line 4: write a puzzle number as in "Ann, 2, puzzle 6"`)
   })
 }
+
+test "in all three files, a name's control characters show as U+FFFD, and the rest as written"
+    with scenarios {
+  with_tool(() => {
+    // The last few are invisible, but some scripts and emoji need them.
+    for code in List.filled_by(0xa1, at => at) + [0xad, 0x200c, 0x200d, 0x200f] {
+      char = Char.of(u32(code)) else panic("{code} isn't a character")
+      if char is '\n' | '\r' | '!'..='~' { continue }
+
+      write_file("7b.txt", "A{char}B{char}C")
+      result = run_command(class_command("out", "."))
+      expect result.stdout.starts_with("A{char}B{char}C: level 1, ")
+
+      is_control = (code < 0x20 or 0x7f <= code <= 0x9f) and char != '\t'
+      shown = if is_control { '\u{fffd}' } else { char }
+      for path in class_paths("out/7b-2x4-1") {
+        name = saved(path).cut_text("C</text>").0.cut_last('>').1 else panic("no name")
+        expect name.trim_prefix("Name: ") == "A{shown}B{shown}"
+      }
+    }
+  })
+}
