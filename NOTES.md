@@ -50,7 +50,9 @@
 - If a list has several bad lines, the first is reported.
 - A name's characters are counted as a reader sees them, so é is one, even if the file stores its
   accent separately.
-- A name may have a control character, which its pages show as U+FFFD.
+- A line ends with a line feed, a carriage return, or a carriage return and then a line feed.
+- A name may have any other control character inside it. Its pages show a tab as a space, and the rest
+  as U+FFFD. Its printed line has the name as written.
 - A class's old sheets are removed before its marks and keys are saved, and the new sheets are saved
   last. So a run that fails may leave no sheets, and new marks beside old keys.
 - Runs that save class sets in one folder take turns.

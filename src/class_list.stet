@@ -75,7 +75,9 @@ pub fn parse(file: [u8], usual_level: Level, start: Recipe, is_size_known: Bool)
   }
 
   var pupils = List<Pupil>(), line_numbers = List<Int>()
-  for at, bytes in (file.strip_prefix("\u{feff}") else file).split('\n').list() {
+  for at, bytes in with_plain_line_ends(file.strip_prefix("\u{feff}") else file)
+      .split('\n')
+      .list() {
     line = trim_cells(bytes.utf8() else fail Problem.bad_line(at + 1, :not_utf8))
     if line.is_empty() { continue }
     if pupils.size == most_pupils { fail Problem.bad_line(at + 1, :too_many) }
@@ -96,6 +98,9 @@ pub fn parse(file: [u8], usual_level: Level, start: Recipe, is_size_known: Bool)
   if pupils.is_empty() { fail Problem.no_pupils }
   pupils
 }
+
+// Windows ends a line with a carriage return and a line feed, and a Mac export with just the first.
+fn with_plain_line_ends(file: [u8]) -> List<u8> { file.replace("\r\n", "\n").replace("\r", "\n") }
 
 fn parse_pupil(line: Str, usual_level: Level, start: Recipe, is_size_known: Bool) -> Pupil {
   // A pupil keeps a puzzle just when their line has a number. It's that seed's, at the run's size.

@@ -35,14 +35,22 @@ pub fn text(x: Int, y: Int, words: Str, style: Style = Style {}) -> Html {
 pub fn fitted_text(x: Int, y: Int, words: Str, room: Int, style: Style = Style {}) -> Html {
   require not words.is_empty()
 
-  natural = unicode.graphemes(words).map(letter => likely_width(letter)).sum()
+  shown = with_controls_replaced(words)
+  natural = unicode.graphemes(shown).map(letter => likely_width(letter)).sum()
   size = (room * 1000 / natural).clamp(style.size * 3 / 4, style.size)
   length = min((natural * size).ceil_div(1000), room)
   weight = if style.is_bold { 700 } else { 400 }
   """
-    <text x="{x}" y="{y}" font-size="{size}" font-weight="{weight}" fill="{style.color}" text-anchor="{style.anchor}" textLength="{length}" lengthAdjust="spacingAndGlyphs" xml:space="preserve">{words}</text>
+    <text x="{x}" y="{y}" font-size="{size}" font-weight="{weight}" fill="{style.color}" text-anchor="{style.anchor}" textLength="{length}" lengthAdjust="spacingAndGlyphs" xml:space="preserve">{shown}</text>
 
     """
+}
+
+// A browser would draw a control character as an empty box, or as a space. A tab is meant as one.
+fn with_controls_replaced(words: Str) -> Text {
+  unicode
+    .split_where(words, char => unicode.category(char) is :control and char != '\t')
+    .join("\u{fffd}")
 }
 
 // Roughly how wide Helvetica sets a letter, in thousandths of the font's size. A poor guess only
