@@ -719,3 +719,19 @@ test "in all three files, a name's control characters show as U+FFFD, and the re
     }
   })
 }
+
+test "a name may have stacked accents" with scenarios {
+  zoe = "Z{"\u{301}\u{308}\u{303}".repeat(8)}oe"
+  with_tool(() => {
+    write_file("accents.txt", "Ann\nNguyễn\nẤn\n{zoe}\n")
+    pupils: List<Text> = [
+      "Ann: level 1, puzzle 7",
+      "Nguyễn: level 1, puzzle 8",
+      "Ấn: level 1, puzzle 21",
+      "{zoe}: level 1, puzzle 24",
+    ]
+
+    expect run_command("out --class accents.txt --seed 5")
+      == success(pupils + class_paths("out/accents-3x7-5"))
+  })
+}

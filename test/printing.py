@@ -67,14 +67,19 @@ document.title = JSON.stringify(pages.map(page => [...page.querySelectorAll("tex
 </script>"""
 
 
-def expect_names_to_fit(name, pupils):
-    """As the browser really sets them, names stay in the margins and clear of their neighbors."""
+def measure(name, script):
+    """Runs a script after the file's pages, and returns the JSON that it leaves in the title."""
     page = Path("measured.html").resolve()
     source = Path(name).read_text("utf-8")
-    page.write_text("<!doctype html><meta charset='utf-8'><title></title>" + source + MEASURE, "utf-8")
+    page.write_text("<!doctype html><meta charset='utf-8'><title></title>" + source + script, "utf-8")
     title = re.search(r"<title>(.*?)</title>", chromium("--dump-dom", page).decode())[1]
+    return json.loads(html.unescape(title))
+
+
+def expect_names_to_fit(name, pupils):
+    """As the browser really sets them, names stay in the margins and clear of their neighbors."""
     shown = []
-    for texts in json.loads(html.unescape(title)):
+    for texts in measure(name, MEASURE):
         for text in texts:
             words = text["words"].removeprefix("Name: ")
             if words not in pupils:
@@ -85,6 +90,59 @@ def expect_names_to_fit(name, pupils):
                 if other is not text and abs(other["middle"] - text["middle"]) < 12:
                     assert other["right"] <= text["left"] or text["right"] <= other["left"], text
     assert shown == pupils, f"{name} shows {shown}"
+
+
+# A text's box leaves out its accents, so this paints each page with and without a name, and compares.
+PAINT = """<script>
+const [across, down] = [840, 1188];
+const paint = (page, at, font, change) => {
+  const copy = page.cloneNode(true), image = new Image();
+  copy.setAttribute("width", across);
+  copy.setAttribute("height", down);
+  copy.style.fontFamily = font;
+  change(copy.querySelectorAll("[textLength]")[at]);
+  image.src = "data:image/svg+xml," + encodeURIComponent(new XMLSerializer().serializeToString(copy));
+  return image;
+};
+const greens = image => {
+  const canvas = new OffscreenCanvas(across, down).getContext("2d");
+  canvas.drawImage(image, 0, 0);
+  const { data } = canvas.getImageData(0, 0, across, down);
+  return (x, y) => data[4 * (y * across + x) + 1];
+};
+const compare = ({ words, middle, images }) => {
+  const [drawn, nameless, uncut] = images.map(greens);
+  let [left, top, right, bottom, is_whole, is_clear] = [across, down, 0, 0, true, true];
+  for (let y = 0; y < down; y++) for (let x = 0; x < across; x++) {
+    is_whole &&= drawn(x, y) == uncut(x, y);
+    if (drawn(x, y) == nameless(x, y)) continue;
+    [left, right] = [Math.min(left, x), Math.max(right, x + 1)];
+    [top, bottom] = [Math.min(top, y), Math.max(bottom, y + 1)];
+  }
+  for (let y = top; y < bottom; y++) for (let x = left; x < right; x++) is_clear &&= nameless(x, y) > 230;
+  return { words, middle, left, top, right, bottom, is_whole, is_clear };
+};
+const changes = [name => {}, name => name.remove(), name => name.ownerSVGElement.style.overflow = "visible"];
+const names = ["", "DejaVu Sans"].flatMap(font => [...document.querySelectorAll("body > svg")].flatMap(page =>
+  [...page.querySelectorAll("[textLength]")].map((name, at) => ({
+    words: name.textContent,
+    middle: name.closest(".pupil")?.querySelector("circle").cy.baseVal.value ?? null,
+    images: changes.map(change => paint(page, at, font, change)),
+  }))));
+onload = () => document.title = JSON.stringify(names.map(compare));
+</script>"""
+
+
+def expect_ink_to_fit(name, pupils, ordinary):
+    """In each font, a name's ink is in its own row and on nothing else. Ordinary ones are whole."""
+    inks = measure(name, PAINT)
+    assert [ink["words"].removeprefix("Name: ") for ink in inks] == pupils * 2, name
+    for pupil, ink in zip(pupils * 2, inks):
+        assert 28 <= ink["left"] < ink["right"] <= 812 and 28 <= ink["top"], (name, ink)
+        assert ink["is_clear"], (name, ink)
+        assert ink["is_whole"] or pupil not in ordinary, (name, ink)
+        if ink["middle"] is not None:
+            assert ink["middle"] - 12 <= ink["top"] and ink["bottom"] <= ink["middle"] + 12, (name, ink)
 
 
 def run(*options):
@@ -110,3 +168,9 @@ for pupils in (["Jo"], full_class):
 
 for name in (marks, keys, sheets):
     expect_names_to_fit(name, full_class)
+
+ordinary = ["Ann", "Nguyễn", "Ấn", "A\u0302\u0301n", "ĨẨẪẲẴỆǺ Çşyjĩ", "j" + "W" * 28 + "Ĩ"]
+stacked = ["Z" + "\u0301\u0308\u0303" * 8 + "oe", "Z" + "\u0323\u0330" * 20 + "oe", "Zo" + "\u0489" * 40]
+Path("class.txt").write_text("\n".join(ordinary + stacked + ["Di"]), "utf-8")
+for name in run("--class", "class.txt")[-3:]:
+    expect_ink_to_fit(name, ordinary + stacked + ["Di"], ordinary)
