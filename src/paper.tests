@@ -24,8 +24,9 @@ pub fn Area.is_centered_under(self, other: Area) -> Bool {
 
 pub type Kind = words | box | circle | picture
 
-// `content` is the words, or the source of a picture's shapes.
-pub data Mark { kind: Kind, area: Area, fill: Text, stroke: Text, content: Text = "" }
+// `content` is the words, or the source of a picture's shapes. `reach` is how far its ink could go,
+// which for a pupil's name is beyond the `area` of its letters.
+pub data Mark { kind: Kind, area: Area, reach: Area, fill: Text, stroke: Text, content: Text = "" }
 
 // The pages ask for Helvetica or Arial, which are equally wide. On Linux, a browser that has
 // neither usually falls back to DejaVu Sans, which is much wider.
@@ -46,7 +47,7 @@ pub fn read(svg: Str, font: Font = :helvetica) -> List<Mark> {
   expect print_settings(head)
     == Map.of_pairs([("size", "{root.get("width")} {root.get("height")}"), ("margin", "0")])
 
-  var marks = List<Mark>(), rest = body
+  var marks = List<Mark>(), rest = body, frame = whole_page
   while rest.trim() != "</svg>" {
     (tag, after) = next_tag(rest)
     rest = after
@@ -57,9 +58,21 @@ pub fn read(svg: Str, font: Font = :helvetica) -> List<Mark> {
       "text" => {
         (source, after_words) = cut_at(after, "</text>")
         words = tag.shown(source)
-        marks.push(tag.mark(:words, tag.area_of(words, font), words))
+        var mark = tag.mark(:words, tag.area_of(words, font), words)
+
+        // Words that need a width come from outside, so they may have any number of accents.
+        if tag.attributes.has("textLength") { mark.reach = frame }
+        expect frame.contains(mark.area)
+        marks.push(mark)
         rest = after_words
       }
+      "svg" if tag.get("overflow") == "hidden" => {
+        // A frame cuts off what's outside it. With this view, it moves and scales nothing.
+        expect tag.get("viewBox")
+          == ["x", "y", "width", "height"].map(side => tag.get(side)).join(" ")
+        frame = tag.rectangle()
+      }
+      "/svg" => frame = whole_page
       "svg" => {
         expect tag.get("viewBox") == "0 0 64 64"
         (shapes, after_shapes) = cut_at(after, "</svg>")
@@ -86,7 +99,7 @@ fn print_settings(head: Str) -> Map<Text, Text> {
 data Tag { name: Text, attributes: Map<Text, Text> }
 
 const known_attributes: Str = """
-  class cx cy fill font-family font-size font-weight height lengthAdjust r rx stroke
+  class cx cy fill font-family font-size font-weight height lengthAdjust overflow r rx stroke
   stroke-dasharray stroke-linecap stroke-linejoin stroke-width text-anchor textLength viewBox width
   x xml:space xmlns y
   """
@@ -114,7 +127,7 @@ fn Tag.get(self, attribute: Str) -> Text { @attributes.get(attribute) else "none
 fn Tag.number(self, attribute: Str) -> Int { @get(attribute).to_int() else panic("no {attribute}") }
 
 fn Tag.mark(self, kind: Kind, area: Area, content: Str = "") -> Mark {
-  Mark { kind, area, fill: @get("fill"), stroke: @get("stroke"), content }
+  Mark { kind, area, reach: area, fill: @get("fill"), stroke: @get("stroke"), content }
 }
 
 fn Tag.rectangle(self) -> Area {
@@ -291,6 +304,8 @@ pub fn in_cell(marks: [Mark], kind: Kind, row_label: Mark, heading: Mark) -> Lis
   })
 }
 
+const whole_page = Area { left: 0, top: 0, right: 840, bottom: 1188 }
+
 // Printers can't reach the edge, so this leaves 7 mm all around.
 const printable = Area { left: 28, top: 28, right: 812, bottom: 1160 }
 
@@ -302,7 +317,7 @@ pub fn expect_legible(svg: Str) {
 
 fn expect_marks_legible(marks: [Mark]) {
   for at, mark in marks {
-    expect printable.contains(mark.area)
+    expect printable.contains(mark.reach)
 
     // A letter by itself may be as thin as an I, and may be written on a colored dot.
     is_letter = mark.kind is :words and mark.content.size == 1 and mark.content[0].is_letter()
@@ -312,9 +327,9 @@ fn expect_marks_legible(marks: [Mark]) {
 
     var background: Str = "#fff"
     for earlier in marks[..at] {
-      if not earlier.area.overlaps(mark.area) { continue }
+      if not earlier.reach.overlaps(mark.reach) { continue }
       is_on_dot = is_letter and earlier.kind == :circle and earlier.fill != "none"
-      expect (earlier.kind == :box or is_on_dot) and earlier.area.contains(mark.area)
+      expect (earlier.kind == :box or is_on_dot) and earlier.area.contains(mark.reach)
       if earlier.fill != "none" { background = earlier.fill }
     }
 

@@ -24,12 +24,14 @@ pub const sticker_colors: List<Text> = ["red", "blue", "green", "yellow", "purpl
 
 pub const longest_footer: Str = "Puzzle 18446744073709551615 for 5 siblings and 12 objects"
 
-// Pupils' names that are hard to show: the narrowest, the widest, and some that look like markup.
+// Pupils' names that are hard to show: the narrowest, the widest, the tallest, and some that look
+// like markup.
 pub const awkward_names: List<Text> = [
   "I",
   "W".repeat(30),
   "e\u{301}".repeat(30),
   "李".repeat(30),
+  "Z{"\u{301}\u{308}\u{303}".repeat(8)}oe",
   "Zoë O'Neil <Z&Z>",
   `</text>"&amp;"  </svg>`,
 ]
