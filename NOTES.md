@@ -31,6 +31,7 @@
 16. The program never leads a teacher to change a kept puzzle's size. It doesn't suggest more objects
     for a list that keeps one, or guess the size where a class's default isn't a single puzzle's.
 17. A line with a comma and then a puzzle number gets that puzzle or is refused.
+18. No name is drawn over anything else.
 
 ## Other rules
 - Every object is worth at least 2 points to everybody.
@@ -57,3 +58,5 @@
   last. So a run that fails may leave no sheets, and new marks beside old keys.
 - Runs that save class sets in one folder take turns.
 - A name that's too wide for its place is set smaller, and then narrower. It's never cut short.
+- Accents that are stacked beyond a name's place, such as its row of the marking list, are cut off.
+  Ordinary ones, as in Nguyễn and Ấn, show whole.

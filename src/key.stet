@@ -1,9 +1,10 @@
 // Draws the teacher's key: every pile of the answer, as each sibling would value it.
 import markup
 import ./household { Household }
-import ./page { Style, inner_width, margin }
+import ./page { Room, Style, inner_width, margin }
 import ./puzzle { Puzzle }
 
+const name_room = Room { across: inner_width, top: 136, bottom: 178 }
 const table_top = 204
 const table_bottom = 1076
 const label_width = 200
@@ -37,7 +38,7 @@ pub fn draw(house: Household, solved: Puzzle, footer: Str, pupil: Str? = none) -
   ]
 
   if pupil is some(name) {
-    body.push(page.fitted_text(margin, 162, "Name: {name}", inner_width))
+    body.push(page.fitted_text(margin, 162, "Name: {name}", name_room))
   }
 
   var top = table_top

@@ -321,12 +321,19 @@ test "--class saves just three files, and prints each pupil's puzzle and then th
   })
 }
 
-// These checksums are from before a list could have puzzle numbers.
-test "a list with no puzzle numbers gives the same files as it did" with scenarios {
+// Takes away the frame around each name, which only cuts off accents that don't fit.
+fn without_frames(file: Str) -> Text {
+  (before, some(after)) = file.cut_text(" overflow=\"hidden\">\n") else return file
+  (name, some(rest)) = after.cut_text("</svg>\n") else panic("a frame isn't closed")
+  "{before.cut_last('<').0}{name}{without_frames(rest)}"
+}
+
+// These checksums are from before a list could have puzzle numbers, or a name had a frame.
+test "a list with no puzzle numbers gives the same pages as it did" with scenarios {
   with_tool(() => {
     write_file("7b.txt", list_7b)
     expect run_command("out --class 7b.txt --seed 5").exit_code == 0
-    expect class_paths("out/7b-3x7-5").map(path => crc.crc32(0, saved(path)))
+    expect class_paths("out/7b-3x7-5").map(path => crc.crc32(0, without_frames(saved(path))))
       == [0xf2b23551, 0x126f95b4, 0xf5e3c4f1]
   })
 }

@@ -3,7 +3,7 @@ import markup
 import ./class_list { most_pupils }
 import ./class_set { Assignment, ClassSet }
 import ./household { Sticker }
-import ./page { Style, inner_width, margin }
+import ./page { Room, Style, inner_width, margin }
 
 const rows_top = 172
 const rows_bottom = 1132
@@ -12,7 +12,7 @@ const stripe_color: Str = "#f0eff1"
 
 // The columns leave room for a seed of 20 digits, and for ten stickers that all have stars.
 const name_left = margin + 6
-const name_room = 210
+const name_width = 210
 const level_middle = 284
 const number_middle = 384
 const pattern_left = 466
@@ -35,7 +35,7 @@ pub fn draw(set: ClassSet) -> Html {
       body.push(page.box(margin, top, inner_width, row_height, stripe_color))
     }
 
-    body.push(row(given, top + row_height / 2))
+    body.push(row(given, top))
   }
 
   footer = "Class set from seed {start.seed}, for {start.family.siblings} siblings and {start.objects} objects"
@@ -61,8 +61,10 @@ fn headings(objects: Size) -> Html {
   Html.join(parts)
 }
 
-fn row(given: Assignment, middle: Int) -> Html {
+fn row(given: Assignment, top: Int) -> Html {
   made = given.exercise
+  middle = top + row_height / 2
+  name_room = Room { across: name_width, top, bottom: top + row_height }
   style = Style { size: 12, anchor: :middle }
   var parts: List<Html> = [
     page.fitted_text(name_left, middle + 5, given.pupil.name, name_room, Style { size: 15 }),

@@ -30,18 +30,35 @@ pub fn text(x: Int, y: Int, words: Str, style: Style = Style {}) -> Html {
     """
 }
 
-// Sets words that may be in any script, such as a pupil's name, no more than `room` across. Their
-// real width depends on the reader's fonts, so the browser is told what width to give them.
-pub fn fitted_text(x: Int, y: Int, words: Str, room: Int, style: Style = Style {}) -> Html {
+// The space that's kept for some words: `across` units wide, and from `top` down to `bottom`.
+pub data Room { across: Int, top: Int, bottom: Int }
+
+// A letter such as j or Ĩ may reach a little way past the end of its word.
+const overhang = 6
+
+// Sets words that may be in any script, such as a pupil's name, in their room. Their real size
+// depends on the reader's fonts, so the browser is told what width to give them, and to cut off
+// any accents that are stacked too high or too low.
+pub fn fitted_text(x: Int, y: Int, words: Str, room: Room, style: Style = Style {}) -> Html {
   require not words.is_empty()
 
   shown = with_controls_replaced(words)
   natural = unicode.graphemes(shown).map(letter => likely_width(letter)).sum()
-  size = (room * 1000 / natural).clamp(style.size * 3 / 4, style.size)
-  length = min((natural * size).ceil_div(1000), room)
+  size = (room.across * 1000 / natural).clamp(style.size * 3 / 4, style.size)
+  length = min((natural * size).ceil_div(1000), room.across)
   weight = if style.is_bold { 700 } else { 400 }
+
+  left = x - overhang - match style.anchor {
+    :start => 0
+    :middle => room.across / 2
+    :end => room.across
+  }
+
+  (across, down) = (room.across + 2 * overhang, room.bottom - room.top)
   """
+    <svg x="{left}" y="{room.top}" width="{across}" height="{down}" viewBox="{left} {room.top} {across} {down}" overflow="hidden">
     <text x="{x}" y="{y}" font-size="{size}" font-weight="{weight}" fill="{style.color}" text-anchor="{style.anchor}" textLength="{length}" lengthAdjust="spacingAndGlyphs" xml:space="preserve">{shown}</text>
+    </svg>
 
     """
 }

@@ -3,10 +3,11 @@ import markup
 import ./fairness { Values, budget, spends_budget }
 import ./hint
 import ./household { Household, Sibling }
-import ./page { Style, inner_width, margin }
+import ./page { Room, Style, inner_width, margin }
 import ./solver
 
-const name_room = 320  // The title takes the rest of its line.
+// The title takes the rest of its line.
+const name_room = Room { across: 320, top: 32, bottom: 92 }
 const instructions_top = 108
 const gap = 10
 const tallest_card = 250
