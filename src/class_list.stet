@@ -74,10 +74,9 @@ pub fn parse(file: [u8], usual_level: Level, start: Recipe, is_size_known: Bool)
     every pupil in result { pupil.kept is none }
   }
 
+  contents = with_plain_line_ends(file.strip_prefix("\u{feff}") else file)
   var pupils = List<Pupil>(), line_numbers = List<Int>()
-  for at, bytes in with_plain_line_ends(file.strip_prefix("\u{feff}") else file)
-      .split('\n')
-      .list() {
+  for at, bytes in contents.split('\n').list() {
     line = trim_cells(bytes.utf8() else fail Problem.bad_line(at + 1, :not_utf8))
     if line.is_empty() { continue }
     if pupils.size == most_pupils { fail Problem.bad_line(at + 1, :too_many) }
