@@ -163,14 +163,20 @@ that a run finishes, or that it can't crash.
 - That everything fits on the paper, and nothing overlaps. Words are measured as Helvetica or Arial
   would set them, and also in DejaVu Sans, the wider font that Linux usually falls back to. Pupils'
   names are given a fixed width, which a script measures in Chromium for very wide letters.
+- That no name is drawn over anything else. Each has a frame that's clear of the rest of its page. A
+  script checks in Chromium that this cuts off stacked accents, and leaves ordinary ones whole.
+- That a name's control characters, apart from a tab, show as U+FFFD in all three files.
 - That each page prints at full size on one piece of A4, and that a class's files have no blank page.
   A script prints them with Chromium, if it's installed. No other browser has been tried.
-- That a class list is read by its rules, and that what should be refused is, with nothing saved.
+- That a class list is read by its rules, and that what should be refused is, with nothing saved. That
+  includes mistyped puzzle numbers, a spreadsheet's empty cells, and any mix of line ends.
+- That a number from a sheet's footer, with the options that made that sheet, gives the same puzzle or
+  is refused, and that more objects aren't suggested if anybody keeps a puzzle.
 - That the saved pages agree. A script reads the numbers off a sheet of every size, solves it another
   way, and compares the hint and the key. Another does so for classes of 40, with and without puzzle
   numbers, and compares each pupil's second hint, key and marking row.
-- That a list with no puzzle numbers gives the same files as before, and that copying each pupil's
-  number into a list changes none of its files.
+- That a list with no puzzle numbers gives the same pages as before, apart from the names' unseen
+  frames, and that copying each pupil's number into a list changes none of its files.
 - That the program finds a puzzle at every size. It keeps trying until it does.
 - That nothing is worth under 2 points, and that no two siblings nearly agree.
 - That a seed makes the same pages again, and that seed 1 still makes the puzzles that earlier
