@@ -1,5 +1,6 @@
 import ./candidates { Level }
 import ./model
+import ./samples
 
 fn pupils_at(levels: [Level]) -> List<Pupil> {
   List.filled_by(levels.size, at => Pupil { name: "Pupil {at + 1}", level: levels[at] })
@@ -61,7 +62,7 @@ test "a kept puzzle stays with its pupil, even if that leaves none for an earlie
 // A seed's level and sticker colors, found by solving its values slowly.
 fn model_puzzle(seed: u64, start: Recipe) -> (Int, List<Text>) {
   made = Recipe { ..start, seed }.make()
-  points = made.puzzle.values.points.map(row => row.map(value => Int(value)))
+  points = samples.plain_points(made.puzzle.values)
   owners = model.all_solutions(points)[0]
   (model.level(points, owners), owners.map(owner => Text(made.house.siblings[owner].sticker.name)))
 }

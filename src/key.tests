@@ -33,8 +33,8 @@ fn read_row(marks: [Mark], house: Household, label: Mark) -> List<Mark> {
 
 test "each pile's totals stand under the names of the siblings who'd value it so" {
   for_each_key((house, solved, marks) => {
-    totals = solved.values.points.map(points => {
-      model.pile_totals(points.map(value => Int(value)), solved.answer, house.siblings.size)
+    totals = samples.plain_points(solved.values).map(points => {
+      model.pile_totals(points, solved.answer, house.siblings.size)
     })
 
     for owner, sibling in house.siblings {

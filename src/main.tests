@@ -126,7 +126,7 @@ test "a seed makes the puzzle that earlier versions printed for it" with scenari
       (siblings, objects) = (values.siblings(), values.objects())
       expect run_command("out --seed 1 --siblings {siblings} --objects {objects}").exit_code == 0
       expect read_sheet(saved("out/puzzle-{siblings}x{objects}-1-sheet.svg")).points
-        == values.points.map(row => row.map(value => Int(value)))
+        == samples.plain_points(values)
     }
 
     usual = read_sheet(saved("out/puzzle-3x7-1-sheet.svg"))

@@ -33,7 +33,6 @@ test "a puzzle's level counts the objects that pass over a keener sibling" {
   expect Puzzle.of(Values { points: [[60, 30, 10], [45, 25, 30]] }).level() == 1
   for values in samples.all() {
     solved = Puzzle.of(values)
-    points = values.points.map(row => row.map(value => Int(value)))
-    expect solved.level() == model.level(points, solved.answer)
+    expect solved.level() == model.level(samples.plain_points(values), solved.answer)
   }
 }

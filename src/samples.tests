@@ -19,6 +19,11 @@ pub fn all() -> List<Values> {
     .map(paragraph => Values { points: paragraph.lines().map(line => read_points(line)) })
 }
 
+// Each sibling's points as plain numbers, which is how the slow model takes them.
+pub fn plain_points(values: Values) -> List<List<Int>> {
+  values.points.map(row => row.map(value => Int(value)))
+}
+
 // These are in the siblings' order, as README.md lists them.
 pub const sticker_colors: List<Text> = ["red", "blue", "green", "yellow", "purple"]
 

@@ -1,10 +1,11 @@
 import random
 import ./model
+import ./samples
 
 fn expect_good_puzzle(family: Family, objects: Size, seed: u64) {
   var rng = random.new(seed)
   made = invent(family, objects, edit rng)
-  points = made.values.points.map(row => row.map(value => Int(value)))
+  points = samples.plain_points(made.values)
 
   expect points.size == family.siblings
   expect points.all(
