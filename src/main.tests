@@ -5,165 +5,20 @@ import server/scenarios {
   CommandResult, check_concurrent, read_file, run_command, start_command, write_file,
 }
 import ./model
-import ./samples
+import ./runs/reader { expected_pile, groups, pages_of, read_sheet }
 
-fn with_tool(scene: fn()) {
+pub fn with_tool(scene: fn()) {
   scenarios.run(main, autostart: false, files: [("taken", "")], scene)
 }
 
-fn saved(path: Str) -> Text { read_file(path) else panic("{path} wasn't saved") }
+pub fn saved(path: Str) -> Text { read_file(path) else panic("{path} wasn't saved") }
 
-fn was_made(folder: Str) -> Bool {
+pub fn was_made(folder: Str) -> Bool {
   scenarios.main_host().edit_disk(disk => disk.is_folder(folder))
 }
 
-fn refusal(message: Str) -> CommandResult {
+pub fn refusal(message: Str) -> CommandResult {
   CommandResult { exit_code: 2, stderr: "envy: {message} (see --help)\n" }
-}
-
-// The words of each text element, for each group of this class.
-fn groups(svg: Str, class: Str) -> List<List<Text>> {
-  var found = List<List<Text>>(), inside = false
-  for line in svg.lines() {
-    if line.contains("<g class='{class}'>") {
-      found.push([])
-      inside = true
-    } else if line.starts_with("</g>") {
-      inside = false
-    }
-
-    if inside
-        and line.strip_suffix("</text>") is some(start)
-        and start.cut_last('>').1 is some(words) {
-      found[found.size - 1].push(words)
-    }
-  }
-
-  found
-}
-
-fn number(words: Str) -> Int { words.to_int() else panic("{words} isn't a whole number") }
-
-data Sheet { names: List<Text>, titles: List<Text>, points: List<List<Int>> }
-
-// Each card reads as its title, and then a name and a number for each sibling.
-fn read_sheet(svg: Str) -> Sheet {
-  cards = groups(svg, "object")
-  siblings = cards[0].size / 2
-  Sheet {
-    names: List.filled_by(siblings, at => cards[0][1 + 2 * at]),
-    titles: cards.map(card => card[0]),
-    points: List.filled_by(siblings, at => cards.map(card => number(card[2 + 2 * at]))),
-  }
-}
-
-test "the numbers on the sheet have one solution, which isn't the obvious one" with scenarios {
-  (siblings, objects) = each((2, 3), (2, 6), (3, 7), (4, 7))
-  with_tool(() => {
-    expect run_command("out --seed 5 --siblings {siblings} --objects {objects}").exit_code == 0
-    printed = read_sheet(saved("out/puzzle-{siblings}x{objects}-5-sheet.svg"))
-    expect printed.names.size == siblings and printed.titles.size == objects
-
-    solutions = model.all_solutions(printed.points)
-    expect solutions.size == 1
-    expect not model.goes_to_keenest(printed.points, solutions[0])
-  })
-}
-
-// A pile reads as its name and totals, and then each object's title and points.
-fn expected_pile(printed: Sheet, solution: [Int], owner: Int) -> List<Text> {
-  var words: List<Text> = ["{printed.names[owner]}’s pile"]
-  for points in printed.points {
-    words.push("{model.pile_totals(points, solution, printed.names.size)[owner]}")
-  }
-
-  for object, title in printed.titles {
-    if solution[object] != owner { continue }
-    column = printed.points.map(points => points[object])
-    words.push(if column.max() == column[owner] { title } else { "{title} *" })
-    words.append(column.map(value => "{value}"))
-  }
-
-  words
-}
-
-test "the key shows the sheet's solution, with every pile valued by every sibling" with scenarios {
-  (siblings, objects) = each((2, 3), (2, 6), (3, 7), (4, 7))
-  name = "out/puzzle-{siblings}x{objects}-8"
-  with_tool(() => {
-    expect run_command("out --seed 8 --siblings {siblings} --objects {objects}")
-      == CommandResult { stdout: "{name}-key.svg\n{name}-sheet.svg\n" }
-
-    printed = read_sheet(saved("{name}-sheet.svg"))
-    solution = model.all_solutions(printed.points)[0]
-    expect groups(saved("{name}-key.svg"), "pile")
-      == List.filled_by(siblings, owner => expected_pile(printed, solution, owner))
-  })
-}
-
-test "a fresh puzzle can be made again from the number in its footer" with scenarios {
-  with_tool(() => {
-    path = run_command("a").stdout.lines()[1]
-    seed = path.trim_prefix("a/puzzle-3x7-").trim_suffix("-sheet.svg")
-    expect saved(path).contains("Puzzle {seed} for 3 siblings and 7 objects")
-    expect run_command("b --seed {seed}").exit_code == 0
-    expect saved("b/puzzle-3x7-{seed}-sheet.svg") == saved(path)
-    expect saved("b/puzzle-3x7-{seed}-key.svg") == saved("a/puzzle-3x7-{seed}-key.svg")
-  })
-}
-
-test "without a seed, it makes other puzzles each time" with scenarios {
-  with_tool(() => {
-    expect Set.of(List.filled_by(3, _ => run_command("out").stdout)).size == 3
-  })
-}
-
-// A teacher who has lost a key makes it again from the sheet's footer. If this fails, they'd get
-// the key to another puzzle, under the same footer and file name. See NOTES.md.
-test "a seed makes the puzzle that earlier versions printed for it" with scenarios {
-  with_tool(() => {
-    for values in samples.all().filter(values => values.objects() <= 10) {
-      (siblings, objects) = (values.siblings(), values.objects())
-      expect run_command("out --seed 1 --siblings {siblings} --objects {objects}").exit_code == 0
-      expect read_sheet(saved("out/puzzle-{siblings}x{objects}-1-sheet.svg")).points
-        == samples.plain_points(values)
-    }
-
-    usual = read_sheet(saved("out/puzzle-3x7-1-sheet.svg"))
-    expect usual.names == ["Ari", "Ben", "Cleo"]
-    expect usual.titles
-      == ["Tall clock", "Painting", "Sofa", "Guitar", "Camera", "Lamp", "Teddy bear"]
-  })
-}
-
-test "refuses sizes that it can't make" with scenarios {
-  with_tool(() => {
-    for siblings in [-1, 1, 6] {
-      expect run_command("out --siblings {siblings}") == CommandResult {
-        exit_code: 2,
-        stderr: "envy: --siblings must be from 2 to 5 (see --help)\n",
-      }
-    }
-
-    for objects in [-1, 4, 11] {
-      expect run_command("out --objects {objects}") == CommandResult {
-        exit_code: 2,
-        stderr: "envy: --objects must be from 5 to 10 for 3 siblings (see --help)\n",
-      }
-    }
-  })
-}
-
-test "each family takes the numbers of objects that README.md lists" with scenarios {
-  (siblings, fewest, most) = each((2, 3, 8), (3, 5, 10), (4, 7, 12), (5, 10, 12))
-  with_tool(() => {
-    for objects in [fewest - 1, most + 1] {
-      expect run_command("out --siblings {siblings} --objects {objects}") == CommandResult {
-        exit_code: 2,
-        stderr: "envy: --objects must be from {fewest} to {most} for {siblings} siblings (see --help)\n",
-      }
-    }
-  })
 }
 
 test "says so if it can't save" with scenarios {
@@ -231,64 +86,6 @@ test "making a puzzle again replaces its own two files, and no others" with scen
 
     expect run_command("out --siblings 2 --objects 5 --seed 1").exit_code == 0
     expect paths.map(path => saved(path)) == first_pages + List.filled(6, Text("marked"))
-  })
-}
-
-test "--level saves the first puzzle of that level, under its own seed" with scenarios {
-  with_tool(() => {
-    expect run_command("out --level 3 --seed 4")
-      == CommandResult { stdout: "out/puzzle-3x7-6-key.svg\nout/puzzle-3x7-6-sheet.svg\n" }
-
-    // The footer makes the same puzzle, with or without the second hint.
-    expect saved("out/puzzle-3x7-6-sheet.svg").contains("Puzzle 6 for 3 siblings and 7 objects")
-    expect run_command("plain --seed 6").exit_code == 0
-    expect saved("plain/puzzle-3x7-6-key.svg") == saved("out/puzzle-3x7-6-key.svg")
-    expect read_sheet(saved("plain/puzzle-3x7-6-sheet.svg"))
-      == read_sheet(saved("out/puzzle-3x7-6-sheet.svg"))
-    expect not saved("plain/puzzle-3x7-6-sheet.svg").contains("Exactly")
-
-    expect run_command("again --level 3 --seed 6").exit_code == 0
-    expect saved("again/puzzle-3x7-6-sheet.svg") == saved("out/puzzle-3x7-6-sheet.svg")
-  })
-}
-
-test "the second hint is true of the sheet's own numbers, and the key has as many stars"
-    with scenarios {
-  level = each(1..=4)
-  with_tool(() => {
-    [key_path, sheet_path] =
-      run_command("out --level {level}").stdout.lines() else panic("no pages")
-    points = read_sheet(saved(sheet_path)).points
-    expect model.level(points, model.all_solutions(points)[0]) == level
-    expect saved(sheet_path).contains(">Exactly {level} object")
-    expect saved(key_path).count(" *</text>") == level
-  })
-}
-
-test "with --level there are ten objects at most, which five siblings get by default"
-    with scenarios {
-  with_tool(() => {
-    expect run_command("no --siblings 4 --objects 11 --level 2 --seed 1")
-      == refusal("--objects must be from 7 to 10 for 4 siblings with --level or --class")
-    expect run_command("no --siblings 2 --objects 9 --level 2")
-      == refusal("--objects must be from 3 to 8 for 2 siblings")
-    expect not was_made("no")
-
-    expect run_command("out --siblings 5 --level 1 --seed 1")
-      == CommandResult { stdout: "out/puzzle-5x10-11-key.svg\nout/puzzle-5x10-11-sheet.svg\n" }
-    expect run_command("out --siblings 5 --seed 1").stdout.starts_with("out/puzzle-5x11-1-")
-  })
-}
-
-test "refuses a bad level, or one that no candidate has, and saves nothing" with scenarios {
-  with_tool(() => {
-    for level in [-1, 0, 5] {
-      expect run_command("out --level {level}") == refusal("--level: must be from 1 to 4")
-    }
-
-    expect run_command("out --siblings 2 --objects 3 --level 4 --seed 1")
-      == refusal("found no level 4 puzzle; try more objects, or another seed")
-    expect not was_made("out")
   })
 }
 
@@ -382,11 +179,6 @@ test "refuses a class that it can't make, and saves nothing" with scenarios {
   })
 }
 
-// A booklet's pages, each from just after the start of its outermost tag.
-fn pages_of(path: Str) -> List<Text> {
-  saved(path).split_text("<svg xmlns=").map(part => Text(part)).split_off(1)
-}
-
 test "each pupil's sheet, key and marking row show the puzzle that their footer makes"
     with scenarios {
   with_tool(() => {
@@ -395,7 +187,7 @@ test "each pupil's sheet, key and marking row show the puzzle that their footer 
       run_command("out --class 7b.txt").stdout.lines().last_items(3) else panic("no paths")
 
     (rows, keys, sheets) =
-      (groups(saved(marks_path), "pupil"), pages_of(keys_path), pages_of(sheets_path))
+      (groups(saved(marks_path), "pupil"), pages_of(saved(keys_path)), pages_of(saved(sheets_path)))
     expect rows.size == 4 and keys.size == 4 and sheets.size == 4
     for at, (name, level) in [("Ann", 1), ("Ben", 3), ("Ann", 2), ("Cy", 3)] {
       printed = read_sheet(sheets[at])
