@@ -1,15 +1,10 @@
 // These tests run the real main on a simulated machine, and read its pages as a pupil would.
 import crc
-import system
-import server/scenarios {
-  CommandResult, check_concurrent, read_file, run_command, start_command, write_file,
-}
+import server/scenarios { CommandResult, read_file, run_command, write_file }
 import ./model
 import ./runs/reader { expected_pile, groups, pages_of, read_sheet }
 
-pub fn with_tool(scene: fn()) {
-  scenarios.run(main, autostart: false, files: [("taken", "")], scene)
-}
+pub fn with_tool(scene: fn()) { scenarios.run(main, autostart: false, scene) }
 
 pub fn saved(path: Str) -> Text { read_file(path) else panic("{path} wasn't saved") }
 
@@ -21,78 +16,10 @@ pub fn refusal(message: Str) -> CommandResult {
   CommandResult { exit_code: 2, stderr: "envy: {message} (see --help)\n" }
 }
 
-test "says so if it can't save" with scenarios {
-  with_tool(() => {
-    expect run_command("taken")
-      == CommandResult { exit_code: 1, stderr: "envy: \"taken\": it isn't a folder\n" }
-  })
-}
-
-test "whatever fails, a page is never partly saved, and a sheet never lacks its key"
-    with scenarios {
-  options = "--siblings 2 --objects 3 --seed 8"
-  with_tool(() => {
-    expect run_command("whole {options}").exit_code == 0
-    exit_code = simulate(() => run_command("out {options}").exit_code)
-
-    key_page = read_file("out/puzzle-2x3-8-key.svg")
-    sheet_page = read_file("out/puzzle-2x3-8-sheet.svg")
-    expect key_page is none or key_page == saved("whole/puzzle-2x3-8-key.svg")
-    expect sheet_page is none or sheet_page == saved("whole/puzzle-2x3-8-sheet.svg")
-    expect sheet_page is none or key_page is not none
-    expect exit_code != 0 or sheet_page is not none
-  })
-}
-
-test "both pages are saved even if nobody reads their names" with scenarios {
-  with_tool(() => {
-    tool = start_command("out --seed 1")
-    tool.close_output()
-    expect tool.wait_for_exit(10s) == 141
-    expect read_file("out/puzzle-3x7-1-key.svg") is not none
-    expect read_file("out/puzzle-3x7-1-sheet.svg") is not none
-  })
-}
-
-test "it prints the pages' real names, even if the folder's isn't UTF-8" with scenarios {
-  folder = concat(["caf", [0xe9]])  // This is café in Latin-1.
-  with_tool(() => {
-    tool = start_command("{system.decode_file_name(folder)} --seed 1")
-    expect tool.wait_for_exit(10s) == 0
-    expect tool.stdout_bytes()
-      == concat([folder, "/puzzle-3x7-1-key.svg\n", folder, "/puzzle-3x7-1-sheet.svg\n"])
-  })
-}
-
-test "two runs can share a new folder, for the same puzzle or different ones" with scenarios {
-  seed = each(1, 2)
-  with_tool(() => {
-    check_concurrent("out --objects 5 --seed 1", "out --objects 5 --seed {seed}")
-  })
-}
-
-test "making a puzzle again replaces its own two files, and no others" with scenarios {
-  with_tool(() => {
-    // Each of the others differs from the first in one part of its recipe.
-    paths = [(2, 5, 1), (3, 5, 1), (2, 6, 1), (2, 5, 2)].flat_map(((siblings, objects, seed)) => {
-      run_command("out --siblings {siblings} --objects {objects} --seed {seed}").stdout
-        .lines()
-        .map(line => Text(line))
-    })
-
-    expect Set.of(paths).size == 8
-    first_pages = paths.first_items(2).map(path => saved(path))
-    for path in paths { write_file(path, "marked") }
-
-    expect run_command("out --siblings 2 --objects 5 --seed 1").exit_code == 0
-    expect paths.map(path => saved(path)) == first_pages + List.filled(6, Text("marked"))
-  })
-}
-
 const list_7b: Str =
   "\u{feff}Ann\r\nOkafor, Jo\r\n\r\n  Zoë O'Neil <Z&Z> ,  3 \r\nOkafor, Sam,2\r\nAnn, 4\r\nLee, 2"
 
-fn class_paths(name: Str) -> List<Text> {
+pub fn class_paths(name: Str) -> List<Text> {
   ["{name}-marks.svg", "{name}-keys.html", "{name}-sheets.html"]
 }
 
@@ -209,80 +136,6 @@ test "each pupil's sheet, key and marking row show the puzzle that their footer 
       expect run_command("again --seed {seed}").exit_code == 0
       expect read_sheet(saved("again/puzzle-3x7-{seed}-sheet.svg")) == printed
     }
-  })
-}
-
-fn class_in(folder: Str) -> List<Text?> {
-  class_paths("{folder}/7b-2x4-1").map(path => read_file(path))
-}
-
-fn class_command(folder: Str, list: Str) -> Text {
-  "{folder} --class {list}/7b.txt --siblings 2 --objects 4 --seed 1"
-}
-
-// Both lists have the same name, so they make files of the same names.
-fn write_two_lists() {
-  write_file("old/7b.txt", "Ann\nBen\n")
-  write_file("new/7b.txt", "Ben, 2\nCy\nAnn\n")
-}
-
-test "whatever fails as a changed list is saved, no sheets are left beside others' keys or marks"
-    with scenarios {
-  with_tool(() => {
-    write_two_lists()
-    for (folder, list) in [("before", "old"), ("after", "new"), ("out", "old")] {
-      expect run_command(class_command(folder, list)).exit_code == 0
-    }
-
-    result = simulate(() => run_command(class_command("out", "new")))
-
-    (left, before, after) = (class_in("out"), class_in("before"), class_in("after"))
-    expect left[2] is none or left == before or left == after
-    for at in 0..2 { expect left[at] == before[at] or left[at] == after[at] }
-    if result.exit_code == 0 or not result.stdout.is_empty() { expect left == after }
-
-    expect run_command(class_command("out", "new")).exit_code == 0
-    expect class_in("out") == after
-  })
-}
-
-test "two runs with different lists of one name never mix their files" with scenarios {
-  with_tool(() => {
-    write_two_lists()
-    check_concurrent(class_command("out", "old"), class_command("out", "new"))
-  })
-}
-
-test "a refused run leaves the class's old files alone" with scenarios {
-  with_tool(() => {
-    write_two_lists()
-    expect run_command(class_command("out", "old")).exit_code == 0
-    before = class_in("out")
-    write_file("new/7b.txt", "Ann, 4\n")
-    expect run_command(class_command("out", "new")).exit_code == 2
-    expect class_in("out") == before
-  })
-}
-
-test "a class's files are saved even if nobody reads their names" with scenarios {
-  with_tool(() => {
-    write_two_lists()
-    tool = start_command(class_command("out", "old"))
-    tool.close_output()
-    expect tool.wait_for_exit(10s) == 141
-    expect class_in("out").all(file => file is not none)
-  })
-}
-
-test "it prints a class's real paths, even if the list's name isn't UTF-8" with scenarios {
-  stem = concat(["caf", [0xe9]])
-  with_tool(() => {
-    list = "{system.decode_file_name(stem)}.txt"
-    write_file(list, "Zoë\n")
-    tool = start_command("out --class {list} --seed 5")
-    expect tool.wait_for_exit(10s) == 0
-    expect tool.stdout_bytes()
-      .starts_with(concat(["Zoë: level 1, puzzle 7\nout/", stem, "-3x7-5-marks.svg\n"]))
   })
 }
 
@@ -506,7 +359,7 @@ test "in all three files, a name's control characters show as U+FFFD, and the re
       if char is '\n' | '\r' | '!'..='~' { continue }
 
       write_file("7b.txt", "A{char}B{char}C")
-      result = run_command(class_command("out", "."))
+      result = run_command("out --class 7b.txt --siblings 2 --objects 4 --seed 1")
       expect result.stdout.starts_with("A{char}B{char}C: level 1, ")
 
       is_control = (code < 0x20 or 0x7f <= code <= 0x9f) and char != '\t'
