@@ -1,5 +1,5 @@
 // Searches a run of seeds for a puzzle of a given level.
-import ./recipe { Exercise, Recipe }
+import ./recipe { Exercise, Pattern, Recipe }
 
 // How many objects a puzzle's key stars.
 pub type Level = Int where 1 <= it <= 4, "must be from 1 to 4"
@@ -17,15 +17,13 @@ pub type Candidates { pub readonly start: Recipe, made: List<Exercise> }
 
 // Whether one of the 2,000 seeds from `start` up makes this puzzle, at the same size.
 pub spec fn is_candidate(exercise: Exercise, start: Recipe) -> Bool {
-  exercise.recipe.family == start.family
-    and exercise.recipe.objects == start.objects
-    and 0 <= Int(exercise.recipe.seed) - Int(start.seed) < 2000
+  exercise.recipe.is_same_size(start) and 0 <= Int(exercise.recipe.seed) - Int(start.seed) < 2000
 }
 
 pub fn Candidates.new(start: Recipe) -> Candidates { Candidates { start, made: [] } }
 
-// Returns the first candidate of this level whose answer isn't one of the `taken` patterns.
-pub fn Candidates.first(edit self, level: Level, taken: [List<Int>]) -> Exercise? {
+// Returns the first candidate of this level whose pattern isn't `taken`.
+pub fn Candidates.first(edit self, level: Level, taken: [Pattern]) -> Exercise? {
   claim @start == old @start
   claim if result is some(found) { is_candidate(found, @start) and suits(found, level, taken) }
 
@@ -44,15 +42,15 @@ pub fn Candidates.first(edit self, level: Level, taken: [List<Int>]) -> Exercise
     }
 
     if at == @made.size { @made.push(candidate(@start, at)) }
-    puzzle = @made[at].puzzle
-    if puzzle.level() == level and not taken.has(puzzle.answer) { return @made[at] }
+    exercise = @made[at]
+    if exercise.puzzle.level() == level and not taken.has(exercise.pattern()) { return exercise }
   }
 
   none
 }
 
-pub spec fn suits(exercise: Exercise, level: Int, taken: [List<Int>]) -> Bool {
-  exercise.puzzle.level() == level and not taken.has(exercise.puzzle.answer)
+pub spec fn suits(exercise: Exercise, level: Int, taken: [Pattern]) -> Bool {
+  exercise.puzzle.level() == level and not taken.has(exercise.pattern())
 }
 
 // The seeds stop at the largest one, and don't wrap around.

@@ -1,4 +1,4 @@
-fn first_seed(objects: Size, from: u64, level: Level, taken: [List<Int>] = []) -> u64? {
+fn first_seed(objects: Size, from: u64, level: Level, taken: [Pattern] = []) -> u64? {
   var search = Candidates.new(Recipe { family: :three, objects, seed: from })
   search.first(level, taken)?.recipe.seed
 }
@@ -18,7 +18,7 @@ test "the search ends at the largest seed, and doesn't wrap around" {
 
 test "a taken pattern is passed over, but is there for a later search" {
   var search = Candidates.new(Recipe { family: :three, objects: 7, seed: 5 })
-  pattern = Recipe { family: :three, objects: 7, seed: 7 }.make().puzzle.answer
-  expect search.first(1, taken: [pattern])?.recipe.seed == 8
+  seventh = Recipe { family: :three, objects: 7, seed: 7 }.make()
+  expect search.first(1, taken: [seventh.pattern()])?.recipe.seed == 8
   expect search.first(1, taken: [])?.recipe.seed == 7
 }

@@ -9,8 +9,6 @@ const longest_name = 30
 // `kept` is the puzzle whose number is on the pupil's line, if there's one.
 pub data Pupil { name: Text, level: Level, kept: Exercise? = none }
 
-pub fn Pupil.kept_pattern(self) -> List<Int>? { @kept?.puzzle.answer }
-
 // Whether every kept puzzle is at the run's size and its pupil's level, and no two have the same
 // pattern.
 pub spec fn can_all_keep(pupils: [Pupil], start: Recipe) -> Bool {
@@ -19,7 +17,7 @@ pub spec fn can_all_keep(pupils: [Pupil], start: Recipe) -> Bool {
       kept.recipe.is_same_size(start)
         and kept.puzzle.level() == pupil.level
         and every earlier in 0..later {
-          if pupils[earlier].kept is some(other) { other.puzzle.answer != kept.puzzle.answer }
+          if pupils[earlier].kept is some(other) { other.pattern() != kept.pattern() }
         }
     }
   }
@@ -85,8 +83,8 @@ pub fn parse(file: [u8], usual_level: Level, start: Recipe, is_size_known: Bool)
     }
 
     // Neither pupil may be given another puzzle, so only the teacher can settle this.
-    if pupil.kept_pattern() is some(pattern)
-        and pupils.find_where(other => other.kept_pattern() == pattern) is some(earlier) {
+    if pupil.kept?.pattern() is some(pattern)
+        and pupils.find_where(other => other.kept?.pattern() == pattern) is some(earlier) {
       fail Problem.bad_line(at + 1, :same_pattern(line_numbers[earlier]))
     }
 

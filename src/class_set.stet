@@ -1,19 +1,15 @@
 // Decides which pupil gets which puzzle. Only this module can make a ClassSet.
 import ./candidates { Candidates, is_candidate }
 import ./class_list { Pupil, can_all_keep }
-import ./recipe { Exercise, Recipe }
+import ./recipe { Exercise, Pattern, Recipe }
 
 pub data Assignment { pupil: Pupil, exercise: Exercise }
-
-// A sibling's sticker color depends only on their number, and the cards are in the objects' order.
-// So two puzzles have the same pattern of stickers just when they have the same answer.
-pub fn Assignment.pattern(self) -> List<Int> { @exercise.puzzle.answer }
 
 pub type ClassSet { pub readonly start: Recipe, pub readonly assignments: List<Assignment> }
   // Copying never works: no two pupils have the same pattern.
   claim every later in 0..@assignments.size {
     every earlier in 0..later {
-      @assignments[earlier].exercise.puzzle.answer != @assignments[later].exercise.puzzle.answer
+      @assignments[earlier].exercise.pattern() != @assignments[later].exercise.pattern()
     }
   }
   // Each pupil's puzzle is at their own level.
@@ -37,14 +33,14 @@ pub type ClassSet { pub readonly start: Recipe, pub readonly assignments: List<A
           and other.recipe.seed < given.exercise.recipe.seed {
         any holder_at, holder in @assignments {
           (holder_at < at or holder.pupil.kept is not none)
-            and holder.exercise.puzzle.answer == other.puzzle.answer
+            and holder.exercise.pattern() == other.pattern()
         }
       }
     }
   }
 
-spec fn is_kept(pattern: List<Int>, pupils: [Pupil]) -> Bool {
-  any pupil in pupils { pupil.kept is some(kept) and kept.puzzle.answer == pattern }
+spec fn is_kept(pattern: Pattern, pupils: [Pupil]) -> Bool {
+  any pupil in pupils { pupil.kept is some(kept) and kept.pattern() == pattern }
 }
 
 pub data NoneLeft { pupil: Pupil }
@@ -58,29 +54,28 @@ pub fn assign(pupils: [Pupil], start: Recipe) -> ClassSet {
   }
 
   // Kept patterns are taken from the start, or a pupil higher in the list could be given one.
-  var taken = pupils.filter_map(pupil => pupil.kept_pattern())
+  var taken = pupils.filter_map(pupil => pupil.kept?.pattern())
   var search = Candidates.new(start), assignments = List<Assignment>()
   for at, pupil in pupils {
     invariant assignments.size == at
     invariant every done, given in assignments {
-      given.pupil == pupils[done] and taken.has(given.exercise.puzzle.answer)
+      given.pupil == pupils[done] and taken.has(given.exercise.pattern())
     }
 
     invariant every keeper in pupils {
-      if keeper.kept is some(kept) { taken.has(kept.puzzle.answer) }
+      if keeper.kept is some(kept) { taken.has(kept.pattern()) }
     }
 
     // Nobody has a pattern that's kept further down the list.
     invariant every later in at..pupils.size {
       if pupils[later].kept is some(kept) {
-        every given in assignments { given.exercise.puzzle.answer != kept.puzzle.answer }
+        every given in assignments { given.exercise.pattern() != kept.pattern() }
       }
     }
 
     // A candidate is only passed over for a pattern that somebody really has.
     invariant every pattern in taken {
-      is_kept(pattern, pupils)
-        or any given in assignments { given.exercise.puzzle.answer == pattern }
+      is_kept(pattern, pupils) or any given in assignments { given.exercise.pattern() == pattern }
     }
 
     invariant every done, given in assignments {
@@ -89,15 +84,14 @@ pub fn assign(pupils: [Pupil], start: Recipe) -> ClassSet {
             and is_candidate(other, start)
             and other.puzzle.level() == given.pupil.level
             and other.recipe.seed < given.exercise.recipe.seed {
-          is_kept(other.puzzle.answer, pupils) or any earlier in 0..done {
-            assignments[earlier].exercise.puzzle.answer == other.puzzle.answer
-          }
+          is_kept(other.pattern(), pupils)
+            or any earlier in 0..done { assignments[earlier].exercise.pattern() == other.pattern() }
         }
       }
     }
 
     exercise = pupil.kept else search.first(pupil.level, taken) else fail NoneLeft { pupil }
-    taken.push(exercise.puzzle.answer)
+    taken.push(exercise.pattern())
     assignments.push(Assignment { pupil, exercise })
   }
 

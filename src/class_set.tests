@@ -114,7 +114,7 @@ test "matches it when some pupils keep puzzles" (seed: u64, numbers: [u64?; 6]) 
     keeper = keeping(number else continue, start)
 
     // A list that keeps one pattern twice is refused as it's read.
-    if pupils.all(pupil => pupil.kept_pattern() != keeper.kept_pattern()) { pupils[at] = keeper }
+    if pupils.all(pupil => pupil.kept?.pattern() != keeper.kept?.pattern()) { pupils[at] = keeper }
   }
 
   expect_as_modeled(pupils, start)

@@ -72,7 +72,7 @@ fn row(given: Assignment, top: Int) -> Html {
     page.text(number_middle, middle + 5, "{made.recipe.seed}", style),
   ]
 
-  for object, owner in given.pattern() {
+  for object, owner in made.pattern() {
     x = sticker_middle(object)
     parts.push(dot(x, middle, made.house.siblings[owner].sticker))
     if made.puzzle.is_starred(object) {

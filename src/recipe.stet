@@ -16,6 +16,17 @@ pub type Exercise {
   // The recipe is enough to make the same people, objects and puzzle again.
   claim invent(@recipe) == (@house, @puzzle)
 
+// The color of sticker for each of a sheet's cards, as its sibling's number.
+pub type Pattern = List<Int>
+
+// A sibling's sticker color depends only on their number, and the cards are in the objects' order.
+// So two puzzles have the same pattern just when they have the same answer.
+pub fn Exercise.pattern(self) -> Pattern {
+  claim result == @puzzle.answer
+
+  @puzzle.answer
+}
+
 pub fn Recipe.make(self) -> Exercise {
   claim result.recipe == self
 
