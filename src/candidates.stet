@@ -27,7 +27,7 @@ pub fn Candidates.first(edit self, level: Level, taken: [Pattern]) -> Exercise? 
   claim @start == old @start
   claim if result is some(found) { is_candidate(found, @start) and suits(found, level, taken) }
 
-  // No candidate that would suit is passed over.
+  // No candidate that would suit is skipped.
   claim every other: Exercise {
     if is_candidate(other, @start) and suits(other, level, taken) {
       result is some(found) and found.recipe.seed <= other.recipe.seed

@@ -16,7 +16,7 @@ test "the search ends at the largest seed, and doesn't wrap around" {
   expect first_seed(7, from: largest - 1, level: 1) is none
 }
 
-test "a taken pattern is passed over, but is there for a later search" {
+test "a taken pattern is skipped, but is there for a later search" {
   var search = Candidates.new(Recipe { family: :three, objects: 7, seed: 5 })
   seventh = Recipe { family: :three, objects: 7, seed: 7 }.make()
   expect search.first(1, taken: [seventh.pattern()])?.recipe.seed == 8

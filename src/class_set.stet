@@ -73,7 +73,7 @@ pub fn assign(pupils: [Pupil], start: Recipe) -> ClassSet {
       }
     }
 
-    // A candidate is only passed over for a pattern that somebody really has.
+    // A candidate is only skipped for a pattern that somebody really has.
     invariant every pattern in taken {
       is_kept(pattern, pupils) or any given in assignments { given.exercise.pattern() == pattern }
     }

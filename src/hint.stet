@@ -13,7 +13,7 @@ pub fn fair_share(values: Values) -> Int {
   // It's an equal share of the points, rounded up.
   claim (result - 1) * values.siblings() < budget <= result * values.siblings()
 
-  // A pupil who trusts it never passes over a solution.
+  // A pupil who trusts it never misses a solution.
   claim every owners: List<Int> {
     if is_envy_free(values, owners) { everybody_gets(values, owners, result) }
   } by {

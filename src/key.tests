@@ -60,7 +60,7 @@ test "just the owner's total is boxed in each pile, and nothing in its column be
   })
 }
 
-test "each object is in its owner's pile, with its picture, its points and a star if it's outbid" {
+test "each object is in its owner's pile, with its picture, its points and any star" {
   for_each_key((house, solved, marks) => {
     piles = house.siblings.map(sibling => paper.labeled(marks, "{sibling.name}’s pile"))
     expect paper.find(marks, :picture).size == house.things.size

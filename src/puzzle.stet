@@ -59,16 +59,16 @@ pub fn Puzzle.of(take values: Values) -> Puzzle {
 
   [answer] = solutions else fail Rejection.several_solutions
 
-  // Some way of breaking ties gives this answer, unless an object passes over a keener sibling.
+  // Some way of breaking ties gives this answer, unless one of its objects is starred.
   for object, owner in answer {
-    if is_outbid(values, object, owner) { return Puzzle { values, answer } }
+    if is_starred(values, object, owner) { return Puzzle { values, answer } }
   }
 
   fail Rejection.too_obvious
 }
 
-// Whether another sibling values the object more than `owner` does.
-pub fn is_outbid(values: Values, object: Int, owner: Int) -> Bool {
+// An object is starred if another sibling values it more than its `owner` does.
+pub fn is_starred(values: Values, object: Int, owner: Int) -> Bool {
   claim result == any rival in 0..values.siblings() {
     rival != owner and values.points[rival][object] > values.points[owner][object]
   }
@@ -76,12 +76,12 @@ pub fn is_outbid(values: Values, object: Int, owner: Int) -> Bool {
   values.points.any(points => points[object] > values.points[owner][object])
 }
 
-// Whether the answer gives this object to a sibling who values it less than somebody else does.
-pub fn Puzzle.is_starred(self, object: Int) -> Bool { is_outbid(@values, object, @answer[object]) }
+// Whether this object is starred in the answer, and so on the key.
+pub fn Puzzle.is_starred(self, object: Int) -> Bool { is_starred(@values, object, @answer[object]) }
 
-// How many objects the key stars.
+// How many of the answer's objects are starred.
 pub fn Puzzle.level(self) -> Int {
-  claim result == passed_over(@values, @answer, @answer.size)
+  claim result == count_starred(@values, @answer, @answer.size)
 
   var stars = 0
   for object in 0..@answer.size {
@@ -92,16 +92,17 @@ pub fn Puzzle.level(self) -> Int {
 }
 
 // What the second hint counts: how many of the first `count` objects go to a sibling who values
-// them less than somebody else does.
-pub spec fn passed_over(values: Values, owners: [Int], count: Int) -> Int {
+// them less than somebody else does. It doesn't call `is_starred`, so that a slip there can't
+// change what's proved.
+pub spec fn count_starred(values: Values, owners: [Int], count: Int) -> Int {
   if count <= 0 { return 0 }
   object = count - 1
   owner_points = values.points.get(owners.get(object) else -1) else return 0
-  is_passed_over = any points in values.points {
+  has_star = any points in values.points {
     (owner_points.get(object) else 0) < (points.get(object) else 0)
   }
 
-  passed_over(values, owners, object) + if is_passed_over { 1 } else { 0 }
+  count_starred(values, owners, object) + if has_star { 1 } else { 0 }
 }
 
 // The points that the first `count` objects earn in all, each by its own owner's values.

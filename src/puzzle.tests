@@ -4,7 +4,7 @@ import ./samples
 
 fn answer_for(take points: List<List<Points>>) -> List<Int> { Puzzle.of(Values { points }).answer }
 
-test "accepts values whose only solution passes over the keenest sibling" {
+test "accepts values whose only solution has a starred object" {
   expect answer_for([[60, 30, 10], [45, 25, 30]]) == [0, 1, 1]
 }
 
@@ -29,7 +29,7 @@ test "rejects them however a tie for the keenest would have to be broken" {
   expect answer_for([[45, 25, 30], [60, 25, 15]]) fails :too_obvious
 }
 
-test "a puzzle's level counts the objects that pass over a keener sibling" {
+test "a puzzle's level counts its starred objects" {
   expect Puzzle.of(Values { points: [[60, 30, 10], [45, 25, 30]] }).level() == 1
   for values in samples.all() {
     solved = Puzzle.of(values)

@@ -53,9 +53,9 @@ def check(siblings, objects, seed):
         held = [at for at in range(objects) if pile >> at & 1]
         words = [f"{names[owner]}’s pile"] + [str(sum(row[at] for at in held)) for row in points]
         for at in held:
-            is_outbid = columns[at][owner] < max(columns[at])
-            is_obvious = is_obvious and not is_outbid
-            words += [cards[at][0] + (" *" if is_outbid else ""), *map(str, columns[at])]
+            is_starred = columns[at][owner] < max(columns[at])
+            is_obvious = is_obvious and not is_starred
+            words += [cards[at][0] + (" *" if is_starred else ""), *map(str, columns[at])]
         expected.append(words)
 
     assert not is_obvious, sheet
