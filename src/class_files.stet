@@ -2,10 +2,10 @@
 // keys.
 import io
 import markup
-import ./class_set { Assignment, ClassSet }
-import ./key
+import ./class_set { ClassSet }
 import ./marks
 import ./page
+import ./page_pair
 import ./sheet
 
 pub data Paths { marks: Path, keys: Path, sheets: Path }
@@ -34,9 +34,9 @@ pub fn save(set: ClassSet, list: Str, folder: Path) -> Paths {
 
   var keys = List<Html>(), sheets = List<Html>()
   for given in set.assignments {
-    (key_page, sheet_page) = draw_pages(given)
-    keys.push(key_page)
-    sheets.push(sheet_page)
+    pages = page_pair.draw(given.exercise, has_second_hint: true, given.pupil.name)
+    keys.push(pages.key)
+    sheets.push(pages.sheet)
   }
 
   io.make_folders(folder)
@@ -51,16 +51,6 @@ pub fn save(set: ClassSet, list: Str, folder: Path) -> Paths {
   )
 
   paths
-}
-
-// Returns the pupil's key and sheet.
-fn draw_pages(given: Assignment) -> (Html, Html) {
-  made = given.exercise
-  footer = made.recipe.footer()
-  key_page = key.draw(made.house, made.puzzle, footer, given.pupil.name)
-  sheet_page =
-    sheet.draw(made.house, made.puzzle.values, footer, made.puzzle.level(), given.pupil.name)
-  (key_page, sheet_page)
 }
 
 // The old sheets go first and the new ones come last, so there are none while the rest changes.

@@ -8,6 +8,7 @@ import ./class_list { Pupil }
 import ./class_set
 import ./key
 import ./options { Options, Request }
+import ./page_pair
 import ./recipe { Recipe }
 import ./refusal { Refusal }
 import ./sheet
@@ -35,14 +36,13 @@ claim never uses files except [io.save, io.make_folders, io.read, io.lock, io.re
 fn save_puzzle(recipe: Recipe, has_second_hint: Bool, folder: Path) {
   io.make_folders(folder)
 
-  made = recipe.make()
-  level: Int? = if has_second_hint { made.puzzle.level() } else { none }
+  pages = page_pair.draw(recipe.make(), has_second_hint)
   key_path: Path = "{folder}/puzzle-{recipe.file_tag()}-key.svg"
   sheet_path: Path = "{folder}/puzzle-{recipe.file_tag()}-sheet.svg"
 
   // The key goes first, so that a failure can't leave a sheet that has no key.
-  io.save(key_path, key.draw(made.house, made.puzzle, recipe.footer()).xml())
-  io.save(sheet_path, sheet.draw(made.house, made.puzzle.values, recipe.footer(), level).xml())
+  io.save(key_path, pages.key.xml())
+  io.save(sheet_path, pages.sheet.xml())
   Stdout.write(system.raw_name_bytes("{key_path}\n{sheet_path}\n"))
 }
 
