@@ -1,10 +1,11 @@
 // Reads a class list: one pupil to a line, as in "Ann", "Okafor, Sam, 2" or "Lee, puzzle 7".
 import unicode
 import ./candidates { Level }
+import ./list_problem { Fault, Problem }
 import ./recipe { Exercise, Recipe }
 
 pub const most_pupils = 40
-const longest_name = 30
+pub const longest_name = 30
 
 // `kept` is the puzzle whose number is on the pupil's line, if there's one.
 pub data Pupil { name: Text, level: Level, kept: Exercise? = none }
@@ -19,46 +20,6 @@ pub spec fn can_all_keep(pupils: [Pupil], start: Recipe) -> Bool {
         and every earlier in 0..later {
           if pupils[earlier].kept is some(other) { other.pattern() != kept.pattern() }
         }
-    }
-  }
-}
-
-pub type Fault =
-  | not_utf8
-  | bad_level
-  | bad_name
-  | too_many
-  | stray_number
-  | unknown_size
-  | bad_seed
-  | too_hard(level: Int)
-  | other_level(level: Level)
-  | same_pattern(earlier_line: Int)
-
-fn Fault.message(self) -> LogLine {
-  match self {
-    :not_utf8 => "it isn't UTF-8"
-    :bad_level => "a level must be from 1 to 4"
-    :bad_name => "a name must have 1 to 30 characters"
-    :too_many => "a class has 40 pupils at most"
-    :stray_number => "write a puzzle number as in \"Ann, 2, puzzle 6\""
-    :unknown_size => "that number doesn't tell the puzzle's size, so give --objects as the pupil's footer does; a puzzle with over 10 can't be kept"
-    :bad_seed => "a puzzle's number can't be above {u64.max_value()}"
-    :too_hard(level) => "that puzzle is at level {level}, and a level must be from 1 to 4"
-    :other_level(level) => "that puzzle is at level {level}, which isn't the line's level"
-    :same_pattern(earlier_line) =>
-      "that puzzle has the same answer as the one on line {earlier_line}, so it could be copied"
-  }
-}
-
-// Lines are numbered from 1, counting blank ones.
-pub type Problem = no_pupils | bad_line(Int, Fault)
-
-Problem is Shown {
-  fn text(self) -> LogLine {
-    match self {
-      :no_pupils => "it lists no pupils"
-      :bad_line(number, fault) => "line {number}: {fault.message()}"
     }
   }
 }
@@ -102,7 +63,7 @@ fn with_plain_line_ends(file: [u8]) -> List<u8> { file.replace("\r\n", "\n").rep
 fn parse_pupil(line: Str, usual_level: Level, start: Recipe, is_size_known: Bool) -> Pupil {
   // A pupil keeps a puzzle just when their line has a number. It's that seed's, at the run's size.
   claim if succeeds {
-    match cut_puzzle(line).1 {
+    match cut_ending(line, :puzzle).1 {
       none => result.kept is none
       some(digits) => is_size_known
         and result.kept is some(kept)
@@ -112,8 +73,8 @@ fn parse_pupil(line: Str, usual_level: Level, start: Recipe, is_size_known: Bool
     }
   }
 
-  (rest, seed_digits) = cut_puzzle(line)
-  (name, level_digits) = cut_level(rest)
+  (rest, seed_digits) = cut_ending(line, :puzzle)
+  (name, level_digits) = cut_ending(rest, :level)
   if has_stray_number(name) { fail Fault.stray_number }
   if not 1 <= unicode.grapheme_count(name) <= longest_name { fail Fault.bad_name }
   written_level = level_digits.map(digits => parse_level(digits))
@@ -132,19 +93,19 @@ fn parse_level(digits: Str) -> Level {
   Level.of(number) else fail Fault.bad_level
 }
 
-// Returns what comes before an ending such as ", puzzle 6", and its digits if the line has one.
-fn cut_puzzle(line: Str) -> (Str, Str?) {
-  (before, some(after)) = line.cut_last(',') else return (line, none)
-  ["puzzle" | "Puzzle", digits] = unicode.words(after) else return (line, none)
-  if not is_number(digits) { return (line, none) }
-  (trim_cells(before), digits)
-}
+// A line may end as in ", 2", as in ", puzzle 6", or with both in that order.
+type Ending = level | puzzle
 
-// Returns the name, and the digits after the last comma if the line ends that way.
-fn cut_level(line: Str) -> (Str, Str?) {
+// Returns what comes before an ending of this kind, and its digits if the line has one.
+fn cut_ending(line: Str, ending: Ending) -> (Str, Str?) {
   (before, some(after)) = line.cut_last(',') else return (line, none)
-  digits = unicode.trim(after)
-  if not is_number(digits) { return (line, none) }
+  digits = match unicode.words(after) {
+    [word] if ending is :level => word
+    ["puzzle" | "Puzzle", word] if ending is :puzzle => word
+    else => return (line, none)
+  }
+
+  if not digits.bytes.all(byte => byte.is_digit()) { return (line, none) }
   (trim_cells(before), digits)
 }
 
@@ -159,8 +120,4 @@ fn has_stray_number(name: Str) -> Bool {
   after_comma = (name.cut(',').1 else return false).lower_ascii()
   after_word = after_comma.cut_text("puzzle").1 else return false
   after_word.bytes.any(byte => byte.is_digit())
-}
-
-fn is_number(word: Str) -> Bool {
-  not word.is_empty() and word.bytes.all(byte => byte.is_digit())
 }

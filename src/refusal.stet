@@ -2,7 +2,8 @@
 import io
 import system
 import ./candidates { Level }
-import ./class_list { Problem, Pupil }
+import ./class_list { Pupil }
+import ./list_problem { Problem }
 import ./tuner { Family }
 
 pub type Refusal =
