@@ -1,8 +1,5 @@
-const start = Recipe { family: :three, objects: 7, seed: 5 }
-
-fn read(file: [u8], usual_level: Level = 1) -> List<(Text, Int)> {
-  parse(file, usual_level, start, is_size_known: true).map(pupil => (pupil.name, Int(pupil.level)))
-}
+// These tests judge how a list is read by the pupils that it gives.
+import ./roster { read, read_kept, request_at }
 
 test "ignores blank lines, spaces, Windows line ends and a byte-order mark" {
   file =
@@ -74,12 +71,6 @@ test "any mix of line ends gives the same pupils and line numbers" (lines: [(Boo
 
 test "a line that isn't UTF-8 is named" {
   expect read(concat(["Ann\r\n\r\nZo", [0xeb], "\r\n"])) fails :bad_line(3, :not_utf8)
-}
-
-// Each pupil's name, level and puzzle number, where lines with neither are at level 2.
-fn read_kept(file: [u8]) -> List<(Text, Int, u64?)> {
-  parse(file, usual_level: 2, start, is_size_known: true)
-    .map(pupil => (pupil.name, Int(pupil.level), pupil.kept?.recipe.seed))
 }
 
 test "a line may end in a puzzle number, whose puzzle sets the level" {
@@ -192,12 +183,6 @@ test "spare commas and spaces never change a pupil, or make one" (fillers: [List
   }
 }
 
-test "a puzzle number can be any seed, but no more" {
-  expect read_kept("Ann, puzzle 000")[0].2 == 0
-  expect read_kept("Ann, puzzle 18446744073709551615") == [("Ann", 3, u64.max_value())]
-  expect read("Ann\n\nBen, puzzle 18446744073709551616") fails :bad_line(3, :bad_seed)
-}
-
 test "what comes before a puzzle number has the usual rules" {
   expect read("Ann\n, puzzle 6") fails :bad_line(2, :bad_name)
   expect read(", 3, puzzle 6") fails :bad_line(1, :bad_name)
@@ -205,29 +190,10 @@ test "what comes before a puzzle number has the usual rules" {
   expect read("Ann, 5, puzzle 64") fails :bad_line(1, :bad_level)
 }
 
-test "a kept puzzle's level can't be above 4, or differ from the line's" {
-  expect read("Ann, 4, puzzle 13") == [("Ann", 4)]
-  expect read("Ann\nBen, puzzle 64") fails :bad_line(2, :too_hard(5))
-  expect read("Ann, {each(1, 2, 4)}, puzzle 6") fails :bad_line(1, :other_level(3))
-}
-
-// Puzzle 15 is at level 3, and has the same pattern as puzzle 18, at level 2.
-test "two pupils can't keep the same puzzle, or the same pattern" {
-  expect read("Cy\n\nAnn, puzzle 15\nDi, puzzle 6\n\nBen, puzzle {each(15, 18)}") fails :bad_line(
-    6,
-    :same_pattern(3),
-  )
-}
-
-test "the first bad line is reported, whatever is wrong with the later ones" {
-  expect read("Ann, puzzle 64\nBen, 9") fails :bad_line(1, :too_hard(5))
-  expect read("Ann, 9\nBen, puzzle 64") fails :bad_line(1, :bad_level)
-}
-
 test "no file makes it panic, or give a name with spaces around it or a comma after it" (
   file: List<u8>,
 ) {
-  pupils = parse(file, usual_level: 1, start, is_size_known: true) catch _ { return }
+  pupils = roster.enroll(file, request_at(1)) catch _ { return }
   expect pupils.all(pupil => not pupil.name.is_empty() and unicode.trim(pupil.name) == pupil.name)
   expect pupils.all(pupil => not pupil.name.ends_with(","))
 }

@@ -1,7 +1,7 @@
 // Decides which pupil gets which puzzle. Only this module can make a ClassSet.
 import ./candidates { Candidates, is_candidate }
-import ./class_list { Pupil, can_all_keep }
 import ./recipe { Exercise, Pattern, Recipe }
+import ./roster { Pupil, can_all_keep }
 
 pub data Assignment { pupil: Pupil, exercise: Exercise }
 

@@ -1,8 +1,8 @@
 // These tests find things in the marking list by where they are, as a teacher would.
 import ./candidates { Level }
-import ./class_list { Pupil }
 import ./paper { Mark, color_name }
 import ./recipe { Recipe }
+import ./roster { Pupil }
 import ./samples { awkward_names, sticker_colors }
 
 fn class_of(size: Size, start: Recipe, name: fn(Int) -> Text) -> ClassSet {

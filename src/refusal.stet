@@ -2,8 +2,8 @@
 import io
 import system
 import ./candidates { Level }
-import ./class_list { Pupil }
 import ./list_problem { Problem }
+import ./roster { Pupil }
 import ./tuner { Family }
 
 pub type Refusal =

@@ -4,10 +4,10 @@ import cli
 import io
 import system { Stdout }
 import ./class_files
-import ./class_list { Pupil }
 import ./class_set
 import ./options { Request }
 import ./refusal { Refusal }
+import ./roster { Pupil }
 
 pub fn run(request: Request, list: cli.File, folder: Path) {
   pupils = read_pupils(list.path(), request)
@@ -27,12 +27,5 @@ pub fn run(request: Request, list: cli.File, folder: Path) {
 
 fn read_pupils(list: Path, request: Request) -> List<Pupil> {
   file = io.read(list) catch failure { fail Refusal.unreadable_list(failure) }
-  class_list.parse(
-    file,
-    request.level else 1,
-    request.start,
-    request.is_size_known(),
-  ) catch problem {
-    fail Refusal.bad_list(list, problem)
-  }
+  roster.enroll(file, request) catch problem { fail Refusal.bad_list(list, problem) }
 }
