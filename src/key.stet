@@ -1,7 +1,8 @@
 // Draws the teacher's key: every pile of the answer, as each sibling would value it.
 import markup
+import ./fitting { Room }
 import ./household { Household }
-import ./page { Room, Style, inner_width, margin }
+import ./page { Style, inner_width, margin }
 import ./puzzle { Puzzle }
 
 const name_room = Room { across: inner_width, top: 136, bottom: 178 }
@@ -38,7 +39,7 @@ pub fn draw(house: Household, solved: Puzzle, footer: Str, pupil: Str? = none) -
   ]
 
   if pupil is some(name) {
-    body.push(page.fitted_text(margin, 162, "Name: {name}", name_room))
+    body.push(fitting.text(margin, 162, "Name: {name}", name_room))
   }
 
   var top = table_top

@@ -2,8 +2,9 @@
 import markup
 import ./class_list { most_pupils }
 import ./class_set { Assignment, ClassSet }
+import ./fitting { Room }
 import ./household { Sticker }
-import ./page { Room, Style, inner_width, margin }
+import ./page { Style, inner_width, margin }
 
 const rows_top = 172
 const rows_bottom = 1132
@@ -67,7 +68,7 @@ fn row(given: Assignment, top: Int) -> Html {
   name_room = Room { across: name_width, top, bottom: top + row_height }
   style = Style { size: 12, anchor: :middle }
   var parts: List<Html> = [
-    page.fitted_text(name_left, middle + 5, given.pupil.name, name_room, Style { size: 15 }),
+    fitting.text(name_left, middle + 5, given.pupil.name, name_room, Style { size: 15 }),
     page.text(level_middle, middle + 5, "{given.pupil.level}", style),
     page.text(number_middle, middle + 5, "{made.recipe.seed}", style),
   ]

@@ -1,6 +1,5 @@
 // What the sheet and the key share: an A4 page, measured in quarters of a millimeter.
 import markup
-import unicode
 import ./household { Sibling }
 
 pub const width = 840
@@ -21,72 +20,18 @@ pub type Anchor = start | middle | end
 
 pub data Style { size: Int = 16, color: Str = ink, anchor: Anchor = :start, is_bold: Bool = false }
 
-// `y` is the baseline.
-pub fn text(x: Int, y: Int, words: Str, style: Style = Style {}) -> Html {
-  weight = if style.is_bold { 700 } else { 400 }
-  """
-    <text x="{x}" y="{y}" font-size="{style.size}" font-weight="{weight}" fill="{style.color}" text-anchor="{style.anchor}">{words}</text>
-
-    """
-}
-
-// The space that's kept for some words: `across` units wide, and from `top` down to `bottom`.
-pub data Room { across: Int, top: Int, bottom: Int }
-
-// A letter such as j or Ĩ may reach a little way past the end of its word.
-const overhang = 6
-
-// Sets words that may be in any script, such as a pupil's name, in their room. Their real size
-// depends on the reader's fonts, so the browser is told what width to give them, and to cut off
-// any accents that are stacked too high or too low.
-pub fn fitted_text(x: Int, y: Int, words: Str, room: Room, style: Style = Style {}) -> Html {
-  require not words.is_empty()
-
-  shown = with_controls_replaced(words)
-  natural = unicode.graphemes(shown).map(letter => likely_width(letter)).sum()
-  size = (room.across * 1000 / natural).clamp(style.size * 3 / 4, style.size)
-  length = min((natural * size).ceil_div(1000), room.across)
+// `y` is the baseline. With a `length`, the words are stretched or squeezed to just that width, and
+// keep all of their spaces.
+pub fn text(x: Int, y: Int, words: Str, style: Style = Style {}, length: Int? = none) -> Html {
   weight = if style.is_bold { 700 } else { 400 }
 
-  left = x - overhang - match style.anchor {
-    :start => 0
-    :middle => room.across / 2
-    :end => room.across
-  }
-
-  (across, down) = (room.across + 2 * overhang, room.bottom - room.top)
+  // An attribute is left out if it's none.
+  adjust: Literal? = if length is none { none } else { "spacingAndGlyphs" }
+  space: Literal? = if length is none { none } else { "preserve" }
   """
-    <svg x="{left}" y="{room.top}" width="{across}" height="{down}" viewBox="{left} {room.top} {across} {down}" overflow="hidden">
-    <text x="{x}" y="{y}" font-size="{size}" font-weight="{weight}" fill="{style.color}" text-anchor="{style.anchor}" textLength="{length}" lengthAdjust="spacingAndGlyphs" xml:space="preserve">{shown}</text>
-    </svg>
+    <text x="{x}" y="{y}" font-size="{style.size}" font-weight="{weight}" fill="{style.color}" text-anchor="{style.anchor}" textLength="{length}" lengthAdjust="{adjust}" xml:space="{space}">{words}</text>
 
     """
-}
-
-// A browser would draw a control character as an empty box, or as a space. A tab is meant as one.
-fn with_controls_replaced(words: Str) -> Text {
-  unicode
-    .split_where(words, char => unicode.category(char) is :control and char != '\t')
-    .join("\u{fffd}")
-}
-
-// Roughly how wide Helvetica sets a letter, in thousandths of the font's size. A poor guess only
-// stretches or squeezes it.
-fn likely_width(letter: Str) -> Int {
-  unaccented = unicode.nfd(letter).char_list()[0]
-  match unaccented {
-    'i' | 'j' | 'l' | '\'' | '’' => 220
-    ' ' | '.' | ',' | ':' | 'f' | 't' | 'I' => 280
-    'r' | '-' | '(' | ')' => 330
-    'w' => 720
-    'm' | 'M' => 830
-    'W' => 940
-    else => if unicode.is_upper(unaccented) {
-      690
-    } else {
-      540 * max(unicode.display_width(letter), 1)
-    }
-  }
 }
 
 pub fn paragraph(y: Int, lines: [Text]) -> Html {

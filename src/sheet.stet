@@ -1,9 +1,10 @@
 // Draws the pupils' sheet. It's given the values but not the answer, so it can't give that away.
 import markup
 import ./fairness { Values, budget, spends_budget }
+import ./fitting { Room }
 import ./hint
 import ./household { Household, Sibling }
-import ./page { Room, Style, inner_width, margin }
+import ./page { Style, inner_width, margin }
 import ./solver
 
 // The title takes the rest of its line.
@@ -57,9 +58,7 @@ pub fn draw(
 
 fn name_line(pupil: Str?) -> Html {
   if pupil is some(name) {
-    return page.fitted_text(margin + inner_width, 72, "Name: {name}", name_room, Style {
-      anchor: :end,
-    })
+    return fitting.text(margin + inner_width, 72, "Name: {name}", name_room, Style { anchor: :end })
   }
 
   page.text(margin + inner_width, 72, "Name: ______________________", Style {
