@@ -2,9 +2,9 @@
 // keys.
 import io
 import markup
+import ./booklet
 import ./class_set { ClassSet }
 import ./marks
-import ./page
 import ./page_pair
 import ./sheet
 
@@ -46,8 +46,8 @@ pub fn save(set: ClassSet, list: Str, folder: Path) -> Paths {
   replace_files(
     paths,
     marks.draw(set).xml(),
-    page.booklet("Divide It Without Envy: the keys", keys).xml(),
-    page.booklet("Divide It Without Envy", sheets).xml(),
+    booklet.of("Divide It Without Envy: the keys", keys),
+    booklet.of("Divide It Without Envy", sheets),
   )
 
   paths

@@ -32,7 +32,7 @@ pub fn draw(house: Household, solved: Puzzle, footer: Str, pupil: Str? = none) -
   }
 
   var body: List<Html> = [
-    page.paragraph(108, [
+    page.paragraph(page.first_paragraph_top, [
       "This is the only division that’s free of envy. Read down a column to see every pile through one",
       "sibling’s eyes: the boxed total is their own pile, and no other total in that column beats it.",
     ]),

@@ -23,7 +23,7 @@ const sticker_radius = 10
 pub fn draw(set: ClassSet) -> Html {
   start = set.start
   var body: List<Html> = [
-    page.paragraph(108, [
+    page.paragraph(page.first_paragraph_top, [
       "Each row has a pupil’s answer: its stickers, in the order of the cards on their sheet.",
       "For a clue, give away one with a * after it: somebody values that object more than its owner does.",
     ]),

@@ -1,4 +1,5 @@
-// What the sheet and the key share: an A4 page, measured in quarters of a millimeter.
+// An A4 page of SVG, measured in quarters of a millimeter, and the parts that the sheet, the key
+// and the marking list are drawn with.
 import markup
 import ./household { Sibling }
 
@@ -8,6 +9,9 @@ pub const margin = 44
 pub const inner_width = width - 2 * margin
 pub const line_height = 22
 
+// The baseline of the first line under the title.
+pub const first_paragraph_top = 108
+
 pub const ink: Str = "#2b2630"
 pub const faint_ink: Str = "#6b6672"
 pub const line_color: Str = "#c4bfc9"
@@ -15,6 +19,9 @@ pub const line_color: Str = "#c4bfc9"
 // Without this, a browser would shrink the page to add margins, or split it over other paper. In an
 // SVG a style is read as markup, so keep it fixed text, with no < or &.
 const print_style: Html = "<style>@page \{ size: 210mm 297mm; margin: 0 }</style>"
+
+// The same rule without its tags, for a file that holds several pages.
+pub const print_rule: Text = print_style.text().trim_prefix("<style>").trim_suffix("</style>")
 
 pub type Anchor = start | middle | end
 
@@ -71,33 +78,6 @@ pub fn document(title: Str, footer: Str, body: [Html]) -> Html {
     {print_style}
     <rect width="{width}" height="{height}" fill="#fff"/>
     {heading}{Html.join(body)}{small_print}</svg>
-
-    """
-}
-
-// A break comes before each page but the first, since one after the last would add a blank page.
-const booklet_style: Html = """
-  <style>
-  @page \{ size: 210mm 297mm; margin: 0 }
-  body \{ margin: 0 }
-  body > svg \{ display: block }
-  body > svg + svg \{ break-before: page }
-  </style>
-  """
-
-// An HTML file that prints each of these documents on a page of its own.
-pub fn booklet(title: Str, pages: [Html]) -> Html {
-  """
-    <!doctype html>
-    <html lang="en">
-    <head>
-    <meta charset="utf-8">
-    <title>{title}</title>
-    {booklet_style}
-    </head>
-    <body>
-    {Html.join(pages)}</body>
-    </html>
 
     """
 }

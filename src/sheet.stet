@@ -9,7 +9,6 @@ import ./solver
 
 // The title takes the rest of its line.
 const name_room = Room { across: 320, top: 32, bottom: 92 }
-const instructions_top = 108
 const gap = 10
 const tallest_card = 250
 const values_height = 48
@@ -35,11 +34,11 @@ pub fn draw(
   claim never uses solver.envy_free_divisions
 
   lines = instructions(values, level)
-  legend_middle = instructions_top + page.line_height * lines.size + 10
+  legend_middle = page.first_paragraph_top + page.line_height * lines.size + 10
   grid_top = grid_bottom - grid_row_height * (values.siblings() + 1)
   var body: List<Html> = [
     name_line(pupil),
-    page.paragraph(instructions_top, lines),
+    page.paragraph(page.first_paragraph_top, lines),
     legend(house.siblings, legend_middle),
   ]
   cards_bottom = grid_top - 44
