@@ -1,33 +1,19 @@
 #!/usr/bin/env python3
 """Makes a puzzle of every size with the built program, solves its sheet, and compares the key."""
 import itertools
-import os
 import re
-import subprocess
-import xml.etree.ElementTree as ElementTree
 from pathlib import Path
 
+from running import groups, read_page, run
 from solving import solve
 
-SVG = "{http://www.w3.org/2000/svg}"
 SIZES = {2: range(3, 9), 3: range(5, 11), 4: range(7, 13), 5: range(10, 13)}
 
 
-def groups(path, kind):
-    """The words in each group of this class. Parsing also shows that the page is well formed."""
-    return [
-        [text.text for text in group.iter(SVG + "text")]
-        for group in ElementTree.parse(path).iter(SVG + "g")
-        if group.get("class") == kind
-    ]
-
-
 def check(siblings, objects, seed):
-    options = ["--siblings", str(siblings), "--objects", str(objects), "--seed", str(seed)]
-    output = subprocess.check_output([os.environ["PROGRAM"], "out", *options], text=True)
-    key, sheet = output.splitlines()
+    key, sheet = run(f"--siblings {siblings} --objects {objects} --seed {seed}")
 
-    cards = groups(sheet, "object")
+    cards = groups(read_page(sheet), "object")
     names = cards[0][1::2]
     columns = [[int(word) for word in card[2::2]] for card in cards]
     points = list(zip(*columns))
@@ -59,7 +45,7 @@ def check(siblings, objects, seed):
         expected.append(words)
 
     assert not is_obvious, sheet
-    assert groups(key, "pile") == expected, key
+    assert groups(read_page(key), "pile") == expected, key
 
 
 assert solve([[5, 5], [5, 5]]) == [[2, 1], [1, 2]]

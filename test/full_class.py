@@ -1,34 +1,16 @@
 #!/usr/bin/env python3
 """Makes sets for 40 pupils with the built program, solves each sheet, and compares the rest."""
-import os
 import re
-import subprocess
-import xml.etree.ElementTree as ElementTree
-from pathlib import Path
 
+from running import groups, read_booklet, read_page, run_class, words
 from solving import solve
 
-SVG = "{http://www.w3.org/2000/svg}"
 
-
-def words(element):
-    return [text.text for text in element.iter(SVG + "text")]
-
-
-def groups(page, kind):
-    return [words(group) for group in page.iter(SVG + "g") if group.get("class") == kind]
-
-
-def pages(path):
-    body = re.search(r"<body>.*</body>", Path(path).read_text("utf-8"), re.DOTALL)[0]
-    return list(ElementTree.fromstring(body))
-
-
-def check(pupils, siblings, objects, output):
+def check(pupils, siblings, objects, printed):
     """Checks the three files against the printed lines, and returns the puzzles' numbers."""
-    *lines, marks, keys, sheets = output.splitlines()
-    rows = groups(ElementTree.parse(marks), "pupil")
-    keys, sheets = pages(keys), pages(sheets)
+    *lines, marks, keys, sheets = printed
+    rows = groups(read_page(marks), "pupil")
+    keys, sheets = read_booklet(keys), read_booklet(sheets)
     assert len(lines) == len(rows) == len(keys) == len(sheets) == len(pupils)
 
     seeds, patterns = [], set()
@@ -59,17 +41,11 @@ def check(pupils, siblings, objects, output):
     return seeds
 
 
-def run(list_name, lines, options):
-    Path(list_name).write_text("".join(line + "\n" for line in lines), "utf-8")
-    command = [os.environ["PROGRAM"], "out", "--class", list_name, *options.split()]
-    return subprocess.check_output(command, encoding="utf-8")
-
-
-# The ticket's own class, where --level stands in for the 2s.
+# A class of mixed levels with the longest names, where --level stands in for the 2s.
 year9 = [("W" * 30, 4), ("é" * 30, 1)] + [(f"Pupil {n}", 2 if n % 5 else 3) for n in range(3, 41)]
 listed = [name if level == 2 else f"{name}, {level}" for name, level in year9]
-printed = run("year9.csv", listed, "--siblings 4 --level 2 --seed 100")
-assert printed.splitlines()[40:] == [
+printed = run_class("year9.csv", listed, "--siblings 4 --level 2 --seed 100")
+assert printed[40:] == [
     f"out/year9-4x9-100-{file}" for file in ("marks.svg", "keys.html", "sheets.html")
 ]
 seeds = check(year9, 4, 9, printed)
@@ -84,14 +60,16 @@ assert seeds == [
 moved = [(year9[0][0], 3)] + year9[1:]
 listed = [f"{moved[0][0]}, 3"]
 listed += [f"{name}, puzzle {seed}" for (name, _), seed in zip(moved[1:], seeds[1:])]
-printed = run("year9.csv", listed, "--siblings 4 --level 2 --seed 100")
+printed = run_class("year9.csv", listed, "--siblings 4 --level 2 --seed 100")
 assert check(moved, 4, 9, printed)[1:] == seeds[1:]
 
 # The largest puzzles, with the longest numbers.
 largest = [(f"<Pupil> & {n}", n % 4 + 1) for n in range(40)]
 listed = [f"{name}, {level}" for name, level in largest]
-seeds = check(largest, 5, 10, run("largest.txt", listed, f"--siblings 5 --seed {2**64 - 2000}"))
+printed = run_class("largest.txt", listed, f"--siblings 5 --seed {2**64 - 2000}")
+seeds = check(largest, 5, 10, printed)
 
 # All of them keep their puzzles, though none is a candidate now.
 listed = [f"{line}, Puzzle {seed}" for line, seed in zip(listed, seeds)]
-assert check(largest, 5, 10, run("largest.txt", listed, "--siblings 5 --objects 10 --seed 1")) == seeds
+printed = run_class("largest.txt", listed, "--siblings 5 --objects 10 --seed 1")
+assert check(largest, 5, 10, printed) == seeds

@@ -10,6 +10,8 @@ import sys
 import zlib
 from pathlib import Path
 
+from running import run, run_class
+
 A4_MILLIMETERS = (210, 297)
 
 
@@ -145,24 +147,18 @@ def expect_ink_to_fit(name, pupils, ordinary):
             assert ink["middle"] - 12 <= ink["top"] and ink["bottom"] <= ink["middle"] + 12, (name, ink)
 
 
-def run(*options):
-    command = [os.environ["PROGRAM"], "out", "--seed", "1", *options]
-    return subprocess.check_output(command, encoding="utf-8").splitlines()
-
-
 if not shutil.which("chromium"):
     Path(os.environ["SKIP_FILE"]).write_text("Chromium isn't installed")
     sys.exit()
 
-for name in run():
+for name in run("--seed 1"):
     expect_full_pages(name, 1)
 
 # The last three letters are far wider than the program guesses.
 awkward = ["Zoë O'Neil  <Z&Z>", "محمد عبد الله"] + [letter * 30 for letter in "W李😀Ǆ‱﷽"]
 full_class = awkward + [f"Pupil {n}" for n in range(len(awkward), 40)]
 for pupils in (["Jo"], full_class):
-    Path("class.txt").write_text("\n".join(pupils), "utf-8")
-    marks, keys, sheets = run("--class", "class.txt")[-3:]
+    marks, keys, sheets = run_class("class.txt", pupils, "--seed 1")[-3:]
     for name, count in ((marks, 1), (keys, len(pupils)), (sheets, len(pupils))):
         expect_full_pages(name, count)
 
@@ -171,6 +167,6 @@ for name in (marks, keys, sheets):
 
 ordinary = ["Ann", "Nguyễn", "Ấn", "A\u0302\u0301n", "ĨẨẪẲẴỆǺ Çşyjĩ", "j" + "W" * 28 + "Ĩ"]
 stacked = ["Z" + "\u0301\u0308\u0303" * 8 + "oe", "Z" + "\u0323\u0330" * 20 + "oe", "Zo" + "\u0489" * 40]
-Path("class.txt").write_text("\n".join(ordinary + stacked + ["Di"]), "utf-8")
-for name in run("--class", "class.txt")[-3:]:
-    expect_ink_to_fit(name, ordinary + stacked + ["Di"], ordinary)
+pupils = ordinary + stacked + ["Di"]
+for name in run_class("class.txt", pupils, "--seed 1")[-3:]:
+    expect_ink_to_fit(name, pupils, ordinary)
