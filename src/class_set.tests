@@ -67,7 +67,8 @@ fn model_puzzle(seed: u64, start: Recipe) -> (Int, List<Text>) {
   (model.level(points, owners), owners.map(owner => Text(made.house.siblings[owner].sticker.name)))
 }
 
-// The tickets' rules, read slowly.
+// A slow reading of who gets which puzzle. Kept patterns are set aside, and then each other pupil
+// gets the first of 2,000 seeds that has their level and a free pattern.
 fn model_seeds(pupils: [Pupil], start: Recipe) -> List<u64>? {
   numbers = pupils.filter_map(pupil => pupil.kept?.recipe.seed)
   var seeds = List<u64>(), patterns = numbers.map(seed => model_puzzle(seed, start).1)

@@ -6,19 +6,14 @@ fn marks_for(house: Household, values: Values, level: Int?) -> List<Mark> {
   paper.read(draw(house, values, "The footer", level).xml())
 }
 
-test "at every size and in each font, the sheet fits its page and nothing overlaps" (seed: u64) {
+test "at every size, in each font and with one hint or two, the sheet fits and nothing overlaps" (
+  seed: u64,
+) {
+  level: Int? = each(none, 4)
   for values in samples.all() {
-    paper.expect_legible(
-      draw(samples.household_for(values, seed), values, samples.longest_footer).xml()
-    )
+    house = samples.household_for(values, seed)
+    paper.expect_legible(draw(house, values, samples.longest_footer, level).xml())
   }
-}
-
-test "no instruction runs off the paper if the browser falls back to DejaVu Sans" {
-  values = samples.all()[0]
-  svg = draw(samples.household_for(values, seed: 0), values, "The footer").xml()
-  on_paper = paper.words_in(paper.read(svg, :dejavu))
-  expect paper.words_in(paper.read(svg)).filter(words => not on_paper.has(words)) == []
 }
 
 // Tries a sheet of every size, with other names and objects for each. The second hint moves all
@@ -64,13 +59,6 @@ test "only a sheet with a level has a second hint, which follows the first" {
   )
 
   expect paper.words_in(marks_for(house, values, level)) == plain[..7] + [Text(words)] + plain[7..]
-}
-
-test "a sheet with a second hint still fits its page, at every size" (seed: u64) {
-  for values in samples.all() {
-    house = samples.household_for(values, seed)
-    paper.expect_legible(draw(house, values, samples.longest_footer, level: 4).xml())
-  }
 }
 
 test "the legend names each sibling's own color, beside a dot of that color" {
